@@ -1,0 +1,35 @@
+// A drawing, as the artist typed it.
+import colors { Color }
+import ./grid { Grid }
+
+pub const letter_count = 26
+
+// A part's letter, where A is 0.
+pub type Letter = Int where 0 <= it < letter_count
+
+pub fn capital(letter: Letter) -> Char { Char(u8('A' + letter)) }
+
+pub type Shape = round | flat | creased
+
+// How far a part is puffed up, as a percentage of its natural height.
+pub type Puff = Int where 1 <= it <= 1000
+
+pub data Part { name: Text, shape: Shape, color: Color, puff: Puff }
+
+// The artist's claim that one part lies in front of another.
+pub data Overlap { front: Letter, back: Letter }
+
+pub data Cell { letter: Letter, is_crease: Bool }
+
+// `parts` has every letter that `overlaps` and `cells` use.
+pub data Drawing { parts: Map<Letter, Part>, overlaps: List<Overlap>, cells: Grid<Cell?> }
+
+pub fn Drawing.part(self, letter: Letter) -> read Part {
+  @parts.get(letter) else panic("a drawing declares every letter that it uses")
+}
+
+// Returns what messages call a part, such as "W (wings)".
+pub fn Drawing.label(self, letter: Letter) -> Text {
+  name = @part(letter).name
+  if name.is_empty() { "{capital(letter)}" } else { "{capital(letter)} ({name})" }
+}

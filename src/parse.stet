@@ -1,0 +1,166 @@
+// Reads a drawing's text. README.md describes the format.
+import colors { Color }
+import ./drawing { Cell, Drawing, Letter, Overlap, Part, Puff, Shape, capital }
+import ./grid { Grid }
+
+pub type Problem =
+  | unknown_line
+  | not_a_capital(Text)
+  | declared_twice(Letter)
+  | no_shape
+  | bad_setting(Text)
+  | set_twice(Text)
+  | undeclared(Letter)
+  | bad_cell(Char)
+  | ragged(width: Int, expected: Int)
+  | no_grid
+  | nothing_drawn
+
+pub fn Problem.message(self) -> Text {
+  match self {
+    :unknown_line => "expected a part (`W wings: round`), an overlap (`W in front of L`) or `grid`"
+    :not_a_capital(word) => "expected a part's letter, from A to Z, but found `{word}`"
+    :declared_twice(letter) => "part {capital(letter)} is declared twice"
+    :no_shape => "expected round, flat or creased after the colon"
+    :bad_setting(word) => "`{word}` is neither a solid color nor a puff from 1% to 1000%"
+    :set_twice(word) => "`{word}` is this part's second color or second puff"
+    :undeclared(letter) => "part {capital(letter)} isn't declared"
+    :bad_cell(char) => "expected a letter or a dot, but found `{char}`"
+    :ragged(width, expected) => "this row is {width} wide, but the first is {expected} wide"
+    :no_grid => "the drawing ends with no `grid` line"
+    :nothing_drawn => "the grid has no letters in it"
+  }
+}
+
+// Lines and columns count from 1. Only a mistake in one cell of the grid has a column.
+pub data Mistake { line: Int, column: Int? = none, problem: Problem }
+
+pub fn Mistake.message(self) -> Text {
+  place = if @column is some(column) { "line {@line}, column {column}" } else { "line {@line}" }
+  "{place}: {@problem.message()}"
+}
+
+data Line { number: Int, text: Str }
+
+fn Line.mistake(self, take problem: Problem) -> Mistake { Mistake { line: @number, problem } }
+
+pub fn parse(text: Str) -> Drawing {
+  var lines = List<Line>()
+  for index, line in text.trim_prefix("\u{feff}").lines() {
+    if not line.is_blank() { lines.push(Line { number: index + 1, text: line }) }
+  }
+
+  grid_at = lines.find_where(line => line.text.trim() == "grid")
+    else fail Mistake { line: lines.last()?.number else 1, problem: :no_grid }
+  statements = lines[..grid_at].filter(line => not line.text.trim().starts_with("#"))
+
+  // The parts are read first, so that an overlap may come before the parts that it names.
+  var parts = Map<Letter, Part>(), overlaps = List<Overlap>()
+  for line in statements {
+    (title, some(settings)) = line.text.cut(':') else continue
+    (letter, part) = parse_part(title, settings) catch e { fail line.mistake(e) }
+    if parts.has(letter) { fail line.mistake(:declared_twice(letter)) }
+    parts[letter] = part
+  }
+
+  for line in statements {
+    if line.text.has(':') { continue }
+    overlaps.append(parse_overlaps(line.text, parts) catch e { fail line.mistake(e) })
+  }
+
+  cells = parse_grid(lines[grid_at + 1..], parts)
+  if cells.rows.all(row => row.all(cell => cell is none)) {
+    fail lines[grid_at].mistake(:nothing_drawn)
+  }
+
+  Drawing { parts, overlaps, cells }
+}
+
+fn parse_letter(word: Str) -> Letter {
+  if word.size == 1 and Letter.of(Int(word[0]) - 'A') is some(letter) { return letter }
+  fail Problem.not_a_capital(word)
+}
+
+// Reads the two sides of a line such as "W wing cases: round crimson 80%".
+fn parse_part(title: Str, settings: Str) -> (Letter, Part) {
+  title_words = title.words().list()
+  [initial, ..] = title_words else fail Problem.unknown_line
+  letter = parse_letter(initial)
+
+  words = settings.words().list()
+  [first, ..] = words else fail Problem.no_shape
+  shape = Shape.from_name(first) else fail Problem.no_shape
+
+  var color: Color? = none, puff: Puff? = none
+  for word in words[1..] {
+    if parse_puff(word) is some(percent) {
+      if puff is not none { fail Problem.set_twice(word) }
+      puff = percent
+    } else if colors.parse(word) is some(parsed) and parsed.alpha() == 255 {
+      if color is not none { fail Problem.set_twice(word) }
+      color = parsed
+    } else {
+      fail Problem.bad_setting(word)
+    }
+  }
+
+  clay = colors.rgb(200, 170, 140)
+  name = title_words[1..].join(" ")
+  (letter, Part { name, shape, color: color else clay, puff: puff else 100 })
+}
+
+fn parse_puff(word: Str) -> Puff? {
+  digits = try word.strip_suffix("%")
+  Puff.of(try digits.parse_digits(10))
+}
+
+// Reads a line such as "W H in front of L, A".
+fn parse_overlaps(line: Str, parts: Map<Letter, Part>) -> List<Overlap> {
+  plain = line.replace(",", " ").words().list().join(" ")
+  (before, some(after)) = plain.cut_text(" in front of ") else fail Problem.unknown_line
+  fronts = parse_declared_letters(before, parts)
+  backs = parse_declared_letters(after, parts)
+  fronts.flat_map(front => backs.map(back => Overlap { front, back }))
+}
+
+fn parse_declared_letters(text: Str, parts: Map<Letter, Part>) -> List<Letter> {
+  var letters = List<Letter>()
+  for word in text.words() {
+    letter = parse_letter(word)
+    if not parts.has(letter) { fail Problem.undeclared(letter) }
+    letters.push_unique(letter)
+  }
+
+  letters
+}
+
+fn parse_grid(lines: [Line], parts: Map<Letter, Part>) -> Grid<Cell?> {
+  var rows = List<List<Cell?>>()
+  for line in lines {
+    indent = line.text.size - line.text.trim_start().size
+    var row = List<Cell?>()
+    for char in line.text.trim().chars {
+      cell = parse_cell(char, parts) catch problem {
+        fail Mistake { line: line.number, column: indent + row.size + 1, problem }
+      }
+
+      row.push(cell)
+    }
+
+    if rows.first() is some(first) and row.size != first.size {
+      fail line.mistake(:ragged(row.size, first.size))
+    }
+
+    rows.push(row)
+  }
+
+  width = rows.first()?.size else 0
+  Grid.of_rows(width, rows)
+}
+
+fn parse_cell(char: Char, parts: Map<Letter, Part>) -> Cell? {
+  if char == '.' { return none }
+  letter = Letter.of(Int(char.lower_ascii()) - 'a') else fail Problem.bad_cell(char)
+  if not parts.has(letter) { fail Problem.undeclared(letter) }
+  Cell { letter, is_crease: char != capital(letter) }
+}
