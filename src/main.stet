@@ -4,6 +4,8 @@
 import cli
 import io
 import system
+import ./drawing { Drawing }
+import ./layers { Circle, arrange }
 import ./parse { parse }
 
 // Puffs up a flat drawing.
@@ -16,9 +18,18 @@ Options is cli.Cli { drawing as "DRAWING" }
 // Each case holds the message for the user.
 type Failure = refused(Text) | cannot_start(Text)
 
+fn describe_circle(drawing: Drawing, circle: Circle) -> Text {
+  labels = (circle.parts + circle.parts[..1]).map(letter => drawing.label(letter))
+  "the overlaps go round in a circle: {labels.join(" in front of ")}"
+}
+
 fn run(options: Options) {
   text = io.read_text(options.drawing.path()) catch e { fail Failure.cannot_start("{e}") }
   drawing = parse(text) catch mistake { fail Failure.refused(mistake.message()) }
+  _ = arrange(drawing.overlaps) catch circle {
+    fail Failure.refused(describe_circle(drawing, circle))
+  }
+
   Console.print("{drawing.cells.width} by {drawing.cells.height} pixels")
 }
 

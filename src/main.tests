@@ -21,3 +21,24 @@ test "a mistake is reported with its place" with scenarios {
     expect run_command("in") == CommandResult { exit_code: 1, stderr }
   })
 }
+
+const circular = """
+  A antennae: round
+  H head: round
+  L: flat
+  W wings: round
+  A in front of H
+  H in front of W
+  W in front of L
+  L in front of H
+  grid
+  AHLW
+  """
+
+test "a circle is refused, and its parts are named" with scenarios {
+  with_drawing(circular, () => {
+    stderr = "puff: in: the overlaps go round in a circle: "
+      + "H (head) in front of W (wings) in front of L in front of H (head)\n"
+    expect run_command("in") == CommandResult { exit_code: 1, stderr }
+  })
+}
