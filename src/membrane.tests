@@ -1,0 +1,56 @@
+import ./drawing { Drawing }
+import ./layers { arrange }
+import ./parse { parse }
+import ./samples { Doodle, disc, is_near, typed }
+
+fn bulges_of(drawing: Drawing) -> Grid<F64> { inflate(drawing.cells, arrange(drawing.overlaps)) }
+
+test "a long strip bulges as a parabola" {
+  bulges = bulges_of(parse(typed("A: round", 7, 61, (_, _) => "A")))
+  for x in 0..7 {
+    expect is_near(bulges.at(x, 30), F64(16 - (x - 3).pow(2)), 0.001)
+  }
+}
+
+test "a disc bulges by half its radius squared" {
+  bulges = bulges_of(disc("round", 20))
+  expect is_near(bulges.at(20, 20), 20.3 * 20.3 / 2.0, 2.0)
+  expect bulges.at(0, 0) == 0.0
+}
+
+fn crossed_stem(overlap: Str) -> Grid<F64> {
+  header = "A: round\nB: round\n{overlap}"
+  bulges_of(parse(typed(header, 7, 61, (_, y) => if 28 <= y <= 32 { "B" } else { "A" })))
+}
+
+test "a stem keeps its full bulge where it goes behind another, and only there" {
+  expect is_near(crossed_stem("B in front of A").at(3, 27), 16.0, 0.001)
+  expect crossed_stem("A in front of B").at(3, 27) < 6.0
+  expect crossed_stem("").at(3, 27) < 6.0
+}
+
+test "a part that's covered all the way round is still held down" {
+  enclosed = parse("A: round\nB: round\nB in front of A\ngrid\nBBB\nBAB\nBBB")
+  expect is_near(bulges_of(enclosed).at(1, 1), 4.0, 0.001)
+}
+
+test "every drawn cell bulges, and away from overlaps the pull balances the pressure" (
+  doodle: Doodle,
+) {
+  drawing = parse(doodle.text())
+  cells = drawing.cells
+  bulges = bulges_of(drawing)
+  for y in 0..cells.height {
+    for x in 0..cells.width {
+      expect (bulges.at(x, y) > 0.0) == (cells.at(x, y) is not none)
+      own = cells.at(x, y) else continue
+      if drawing.overlaps.any(each => each.back == own.letter) { continue }
+      var pull = 4.0 * bulges.at(x, y)
+      for (i, j) in [(x - 1, y), (x + 1, y), (x, y - 1), (x, y + 1)] {
+        if cells.has(i, j) and cells.at(i, j)?.letter == own.letter { pull -= bulges.at(i, j) }
+      }
+
+      expect is_near(pull, 2.0, 1e-6)
+    }
+  }
+}
