@@ -1,0 +1,136 @@
+// Turns the membrane's bulge at each cell into a smooth surface, and samples that at each pixel.
+// Distances and heights here are in cells, unless a name says otherwise.
+import vectors { Vec3, vec3 }
+import ./drawing { Cell, Drawing, Letter, Part }
+import ./grid { Grid }
+import ./layers { Layers }
+import ./membrane
+
+// How many pixels each cell becomes, across and down.
+pub type Scale = Int where 1 <= it <= 32
+
+// Sampled heights are whole numbers of these units, so that they can be put in order exactly.
+pub const units_per_cell = 4096
+
+// One drawn pixel. The normal's x points right, its y up the picture, and its z at the viewer.
+pub data Texel { letter: Letter, height: Size, normal: Vec3<F32> }
+
+pub fn sample(drawing: Drawing, layers: Layers, scale: Scale) -> Grid<Texel?> {
+  claim result.width == drawing.cells.width * scale
+  claim result.height == drawing.cells.height * scale
+  claim every y in 0..result.height, x in 0..result.width {
+    result.at(x, y)?.letter == drawing.cells.at(x / scale, y / scale)?.letter
+  }
+
+  cells = drawing.cells
+  bulges = membrane.inflate(cells, layers)
+  Grid.filled_by(cells.width * scale, cells.height * scale, (x, y) => {
+    own = try cells.at(x / scale, y / scale)
+    patch = Patch.around(cells, layers, bulges, own, x / scale, y / scale)
+    (height, normal) = patch.sample(drawing.part(own.letter), x % scale, y % scale, scale)
+    Texel { letter: own.letter, height, normal }
+  })
+}
+
+// The 5 by 5 cells that shape the surface over the middle one. Positions are measured from that
+// cell's center.
+type Window = [[F64; 5]; 5]
+
+type Patch {
+  bulges: Window = [[0.0; 5]; 5],
+  known: Window = [[1.0; 5]; 5],  // This is 0 under a part in front, where the bulge isn't known.
+}
+
+fn Patch.around(
+  cells: Grid<Cell?>,
+  layers: Layers,
+  bulges: Grid<F64>,
+  own: Cell,
+  cell_x: Int,
+  cell_y: Int,
+) -> Patch {
+  var patch = Patch {}
+  for row in 0..5 {
+    for column in 0..5 {
+      (x, y) = (cell_x + column - 2, cell_y + row - 2)
+      match membrane.neighbor(cells, layers, own, x, y) {
+        :joined => patch.bulges[row][column] = bulges.at(x, y)
+        :covered => patch.known[row][column] = 0.0
+        :pinned => {}
+      }
+    }
+  }
+
+  patch
+}
+
+// Returns the height and the normal of one of the middle cell's pixels.
+fn Patch.sample(self, part: Part, column: Int, row: Int, scale: Scale) -> (Size, Vec3<F32>) {
+  pixel = 1.0 / F64(scale)
+  x = (F64(column) + 0.5) * pixel - 0.5
+  y = (F64(row) + 0.5) * pixel - 0.5
+
+  // The slope is taken between the pixel's own edges, so a step to another part doesn't tilt it.
+  half = pixel / 2.0
+  fall_right = @height(part, x - half, y) - @height(part, x + half, y)
+  fall_up = @height(part, x, y + half) - @height(part, x, y - half)
+  normal = vec3(fall_right, fall_up, pixel).normalize() else panic("a surface's slope is finite")
+  units = (@height(part, x, y) * F64(units_per_cell)).round().to_int()
+    else panic("a surface's height is finite")
+  (units, normal.to_f32())
+}
+
+const flat_thickness = 1.0
+const flat_rim_width = 1.5
+const creased_slope = 0.8
+
+fn Patch.height(self, part: Part, x: F64, y: F64) -> F64 {
+  natural = match part.shape {
+    :round => (2.0 * @bulge(x, y)).sqrt()  // This makes a disc into half a ball.
+    :creased => creased_slope * @distance_to_outline(x, y)
+    :flat => {
+      rim_left = max(1.0 - @distance_to_outline(x, y) / flat_rim_width, 0.0)
+      flat_thickness * (1.0 - rim_left * rim_left)
+    }
+  }
+
+  natural * F64(part.puff) / 100.0
+}
+
+fn Patch.bulge(self, x: F64, y: F64) -> F64 {
+  (across, down) = (spline_weights(x), spline_weights(y))
+  blend(@bulges, across, down) / blend(@known, across, down)
+}
+
+// This is Spalding's estimate from the bulge and its slope. It's exact across a strip, and unlike
+// the true distance, it doesn't carry each jag of the outline into the middle.
+fn Patch.distance_to_outline(self, x: F64, y: F64) -> F64 {
+  nudge = 1e-6
+  bulge = @bulge(x, y)
+  slope = (@bulge(x + nudge, y) - bulge).hypot(@bulge(x, y + nudge) - bulge) / nudge
+  (bulge + slope * slope / 4.0).sqrt() - slope / 2.0
+}
+
+// Returns the weights of a cubic B-spline for five cells in a line. None is negative, so a blend of
+// bulges never dips below the ground.
+fn spline_weights(position: F64) -> [F64; 5] {
+  var weights = [0.0; 5]
+  for cell in 0..5 {
+    distance = (position - F64(cell - 2)).abs()
+    weights[cell] =
+      (max(2.0 - distance, 0.0).powi(3) - 4.0 * max(1.0 - distance, 0.0).powi(3)) / 6.0
+  }
+
+  weights
+}
+
+fn blend(values: Window, across: [F64; 5], down: [F64; 5]) -> F64 {
+  var total = 0.0
+  for row in 0..5 {
+    var line = 0.0
+    for column in 0..5 { line += across[column] * values[row][column] }
+    total += down[row] * line
+  }
+
+  total
+}

@@ -1,0 +1,69 @@
+import ./layers { arrange }
+import ./parse { parse }
+import ./samples { disc, is_near, typed }
+
+fn surface_of(drawing: Drawing, scale: Scale = 1) -> Grid<Texel?> {
+  sample(drawing, arrange(drawing.overlaps), scale)
+}
+
+fn height_at(surface: Grid<Texel?>, x: Int, y: Int) -> F64 {
+  F64(surface.at(x, y)?.height else panic("the pixel is drawn")) / F64(units_per_cell)
+}
+
+fn normal_at(surface: Grid<Texel?>, x: Int, y: Int) -> Vec3<F64> {
+  (surface.at(x, y)?.normal else panic("the pixel is drawn")).to_f64()
+}
+
+test "a round disc becomes half a ball" {
+  ball = surface_of(disc("round", 15))
+  radius = 15.3  // The membrane is pinned a little way past the last drawn cells.
+  for y in -12..=12 {
+    for x in -12..=12 {
+      if x * x + y * y > 144 { continue }
+      height = (radius * radius - F64(x * x + y * y)).sqrt()
+      expect is_near(height_at(ball, 15 + x, 15 + y), height, 0.3)
+      expect normal_at(ball, 15 + x, 15 + y).dot(vec3(F64(x), F64(-y), height)) / radius > 0.999
+    }
+  }
+}
+
+test "an enlarged ball is smooth, with no trace of its cells" {
+  ball = surface_of(disc("round", 6), 6)
+  for x in 12..66 {
+    turn = normal_at(ball, x + 1, 36).x - normal_at(ball, x, 36).x
+    expect is_near(turn, 1.0 / 38.0, 0.008)
+  }
+}
+
+test "a flat part is level inside its rim" {
+  plate = surface_of(disc("flat", 10))
+  for y in 5..=15 {
+    for x in 5..=15 {
+      expect height_at(plate, x, y) == 1.0 and normal_at(plate, x, y).z == 1.0
+    }
+  }
+
+  expect normal_at(plate, 1, 10).x <= 0.0 and normal_at(plate, 0, 10).x < -0.1
+}
+
+test "a creased strip has two straight slopes that meet in a ridge" {
+  blade = surface_of(parse(typed("A: creased", 10, 61, (_, _) => "A")))
+  for x in 2..5 {
+    left = normal_at(blade, x, 30)
+    right = normal_at(blade, 9 - x, 30)
+    expect is_near(left.x / left.z, -0.8, 0.01) and is_near(right.x / right.z, 0.8, 0.01)
+  }
+}
+
+test "a puff of 50% halves the height" {
+  shape = each("round", "flat", "creased")
+  full = height_at(surface_of(disc(shape, 4)), 3, 4)
+  expect is_near(height_at(surface_of(disc("{shape} 50%", 4)), 3, 4), full / 2.0, 0.001)
+}
+
+test "a stem runs level up to the edge of a part in front" {
+  header = "A: round\nB: round\nB in front of A"
+  stem = surface_of(parse(typed(header, 5, 41, (_, y) => if y == 30 { "B" } else { "A" })))
+  expect is_near(height_at(stem, 2, 29), height_at(stem, 2, 22), 0.01)
+  expect is_near(normal_at(stem, 2, 29).y, 0.0, 0.01)
+}
