@@ -1,0 +1,49 @@
+import ./drawing { capital }
+import ./parse { parse }
+import ./samples { Doodle, disc, is_near, typed }
+
+type SmallScale = Int where 1 <= it <= 3
+
+test "the height map keeps the typed silhouette and the declared order" (
+  doodle: Doodle,
+  scale: SmallScale,
+) {
+  text = doodle.text()
+  rows = (text.cut_text("grid\n").1 else panic("a doodle has a grid")).upper_ascii()
+    .lines()
+    .map(line => "{line}")
+  heights = make(parse(text), scale).height
+  expect heights.width == rows[0].size * scale and heights.height == rows.size * scale
+  for y in 0..heights.height {
+    for x in 0..heights.width {
+      here = Int(rows[y / scale][x / scale])
+      expect (heights.at(x, y) == black) == (here == '.')
+      for step in 0..9 {
+        (u, v) = (x + step % 3 - 1, y + step / 3 - 1)
+        if not heights.has(u, v) { continue }
+        there = Int(rows[v / scale][u / scale])
+        if doodle.overlaps().has((here - 'A', there - 'A')) {
+          expect heights.at(x, y)[0] > heights.at(u, v)[0]
+        }
+      }
+    }
+  }
+}
+
+test "the grays span the height, and say how many pixels that is" {
+  ball = make(disc("round", 8), 2)
+  [red, green, blue] = ball.height.at(16, 16)
+  expect red >= 253 and green == red and blue == red
+  expect is_near(F64(red) * ball.pixels_per_gray, 16.6, 0.4)
+}
+
+test "26 layers keep their order beside a part that's far taller" {
+  parts =
+    List.filled_by(25, i => "{capital(i)}: flat 1%\n{capital(i)} in front of {capital(i + 1)}")
+  text = typed("{parts.join("\n")}\nZ: round 1000%", 66, 40, (x, _) => "{capital(min(x, 25))}")
+  tower = make(parse(text), 1)
+  expect tower.pixels_per_gray > 1.0
+  for x in 0..25 {
+    expect tower.height.at(x, 20)[0] > tower.height.at(x + 1, 20)[0]
+  }
+}
