@@ -1,36 +1,63 @@
-// puff DRAWING
+// puff DRAWING FOLDER [--scale N]
 //
-// Exits with 1 if the drawing is refused, and with 2 for a wrong option or an unreadable file.
+// Exits with 1 if the drawing is refused, with 2 for a wrong option or an unreadable file, and with
+// 3 if a picture can't be saved.
 import cli
 import io
 import system
 import ./drawing { Drawing }
-import ./layers { Circle, arrange }
+import ./layers { Circle }
+import ./maps { Maps }
 import ./parse { parse }
+import ./ppm
+import ./surface { Scale }
 
-// Puffs up a flat drawing.
+// Puffs up a flat drawing, and saves the maps that light it.
 data Options {
   drawing: cli.File,  // a text file, with a list of parts and a grid of their letters
+  folder: cli.File,   // where to save the pictures
+  scale: Scale = 1,   // make each letter N by N pixels, from 1 to 32
 }
 
-Options is cli.Cli { drawing as "DRAWING" }
+Options is cli.Cli {
+  drawing as "DRAWING", folder as "FOLDER", scale as "-s --scale"
+}
 
 // Each case holds the message for the user.
-type Failure = refused(Text) | cannot_start(Text)
+type Failure = refused(Text) | cannot_start(Text) | cannot_save(Text)
 
 fn describe_circle(drawing: Drawing, circle: Circle) -> Text {
   labels = (circle.parts + circle.parts[..1]).map(letter => drawing.label(letter))
   "the overlaps go round in a circle: {labels.join(" in front of ")}"
 }
 
+fn save(pictures: Maps, folder: Path, input: Path) {
+  files = [("height.ppm", pictures.height)]
+  for (name, _) in files {
+    if io.is_same_file("{folder}/{name}", input) {
+      fail Failure.cannot_start("saving {name} would overwrite the drawing")
+    }
+  }
+
+  io.make_folders(folder)
+  for (name, picture) in files { io.save("{folder}/{name}", ppm.encode(picture)) }
+}
+
 fn run(options: Options) {
-  text = io.read_text(options.drawing.path()) catch e { fail Failure.cannot_start("{e}") }
+  // A drawing that's refused touches no file.
+  claim before save(_, _, _) { parse returned _ and maps.make returned _ }
+  claim never uses files except [files.read, save]
+
+  input = options.drawing.path()
+  text = io.read_text(input) catch e { fail Failure.cannot_start("{e}") }
   drawing = parse(text) catch mistake { fail Failure.refused(mistake.message()) }
-  _ = arrange(drawing.overlaps) catch circle {
+  pictures = maps.make(drawing, options.scale) catch circle {
     fail Failure.refused(describe_circle(drawing, circle))
   }
 
-  Console.print("{drawing.cells.width} by {drawing.cells.height} pixels")
+  save(pictures, options.folder.path(), input) catch io.Error(e) { fail Failure.cannot_save("{e}") }
+  size = "{pictures.height.width} by {pictures.height.height} pixels"
+  Console.print("{size}, with {pictures.pixels_per_gray.to_fixed(5)} pixels of height to a gray")
 }
 
 fn report_error(exit_code: u8, message: Str) -> u8 {
@@ -43,6 +70,7 @@ fn main() -> u8 {
     return match failure {
       :refused(message) => report_error(1, "{options.drawing.text()}: {message}")
       :cannot_start(message) => report_error(2, message)
+      :cannot_save(message) => report_error(3, message)
     }
   }
 

@@ -1,24 +1,50 @@
 // These tests run the real main on a simulated machine.
-import server/scenarios { CommandResult, run_command }
+import server/scenarios { CommandResult, read_file, read_file_bytes, run_command, write_file }
 
 // Runs a test's commands on a machine that has this drawing in the file "in".
 fn with_drawing(text: Str, scene: fn()) {
   scenarios.run(main, autostart: false, files: [("in", text)], scene)
 }
 
-test "a drawing is read" with scenarios {
-  with_drawing("A: round\ngrid\nAA.", () => {
-    expect run_command("in") == CommandResult { stdout: "3 by 1 pixels\n" }
-    expect run_command("x")
-      == CommandResult { exit_code: 2, stderr: "puff: \"x\": no such file or folder\n" }
+const pebble = "A: flat\ngrid\nA."
+
+test "a drawing's height map is saved, at any scale" with scenarios {
+  with_drawing(pebble, () => {
+    stdout = "2 by 1 pixels, with 0.00220 pixels of height to a gray\n"
+    expect run_command("in out") == CommandResult { stdout }
+    expect read_file_bytes("out/height.ppm") == concat(["P6\n2 1\n255\n", [242, 242, 242, 0, 0, 0]])
+    expect run_command("in out --scale 3").stdout.starts_with("6 by 3 pixels")
+    expect read_file_bytes("out/height.ppm")?.starts_with("P6\n6 3\n") == true
+  })
+}
+
+test "wrong options and files each have their exit code" with scenarios {
+  with_drawing(pebble, () => {
     expect run_command("--help").stdout.contains("usage")
+    expect run_command("in").exit_code == 2
+    expect run_command("in out --scale 0").exit_code == 2
+    expect run_command("in out --scale 33").exit_code == 2
+    expect run_command("x out")
+      == CommandResult { exit_code: 2, stderr: "puff: \"x\": no such file or folder\n" }
+    write_file("taken", "")
+    expect run_command("in taken").exit_code == 3
+  })
+}
+
+test "the drawing is never overwritten" with scenarios {
+  with_drawing(pebble, () => {
+    write_file("height.ppm", pebble)
+    stderr = "puff: saving height.ppm would overwrite the drawing\n"
+    expect run_command("height.ppm .") == CommandResult { exit_code: 2, stderr }
+    expect read_file("height.ppm") == pebble
   })
 }
 
 test "a mistake is reported with its place" with scenarios {
   with_drawing("A: round\ngrid\nAB", () => {
     stderr = "puff: in: line 3, column 2: part B isn't declared\n"
-    expect run_command("in") == CommandResult { exit_code: 1, stderr }
+    expect run_command("in out") == CommandResult { exit_code: 1, stderr }
+    expect read_file_bytes("out/height.ppm") is none
   })
 }
 
@@ -39,6 +65,7 @@ test "a circle is refused, and its parts are named" with scenarios {
   with_drawing(circular, () => {
     stderr = "puff: in: the overlaps go round in a circle: "
       + "H (head) in front of W (wings) in front of L in front of H (head)\n"
-    expect run_command("in") == CommandResult { exit_code: 1, stderr }
+    expect run_command("in out") == CommandResult { exit_code: 1, stderr }
+    expect read_file_bytes("out/height.ppm") is none
   })
 }

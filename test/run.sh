@@ -20,10 +20,11 @@ expect_text() {
 }
 
 printf 'A: round\ngrid\nAA.\n' > in
-expect_exit 0 "$PROGRAM" in
+expect_exit 0 "$PROGRAM" in maps
+test -s maps/height.ppm
 expect_text out '3 by 1 pixels'
 
-expect_exit 2 "$PROGRAM" missing
+expect_exit 2 "$PROGRAM" missing maps
 expect_text err 'no such file or folder'
 
 expect_exit 0 "$PROGRAM" --help
