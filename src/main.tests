@@ -8,11 +8,12 @@ fn with_drawing(text: Str, scene: fn()) {
 
 const pebble = "A: flat\ngrid\nA."
 
-test "a drawing's height map is saved, at any scale" with scenarios {
+test "a drawing's maps are saved, at any scale" with scenarios {
   with_drawing(pebble, () => {
     stdout = "2 by 1 pixels, with 0.00220 pixels of height to a gray\n"
     expect run_command("in out") == CommandResult { stdout }
     expect read_file_bytes("out/height.ppm") == concat(["P6\n2 1\n255\n", [242, 242, 242, 0, 0, 0]])
+    expect read_file_bytes("out/normal.ppm") == concat(["P6\n2 1\n255\n", [128, 128, 255, 0, 0, 0]])
     expect run_command("in out --scale 3").stdout.starts_with("6 by 3 pixels")
     expect read_file_bytes("out/height.ppm")?.starts_with("P6\n6 3\n") == true
   })

@@ -7,7 +7,7 @@ import ./ppm { Picture, black }
 import ./relief { Relief }
 import ./surface { Scale }
 
-pub data Maps { height: Picture, pixels_per_gray: F64 }
+pub data Maps { height: Picture, normal: Picture, pixels_per_gray: F64 }
 
 spec fn letter_at(drawing: Drawing, scale: Scale, x: Int, y: Int) -> Letter? {
   if drawing.cells.has(x / scale, y / scale) {
@@ -29,6 +29,7 @@ spec fn has_silhouette(picture: Picture, drawing: Drawing, scale: Scale) -> Bool
 // Fails with a `layers.Circle` if the drawing's overlaps have one.
 pub fn make(drawing: Drawing, scale: Scale) -> Maps {
   claim if succeeds { has_silhouette(result.height, drawing, scale) }
+  claim if succeeds { has_silhouette(result.normal, drawing, scale) }
 
   // A part that's declared to be in front is a lighter gray all along the shared border.
   claim if succeeds {
@@ -46,7 +47,11 @@ pub fn make(drawing: Drawing, scale: Scale) -> Maps {
 
   layers = arrange(drawing.overlaps)
   relief = Relief.new(surface.sample(drawing, layers, scale), layers)
-  Maps { height: height_map(relief), pixels_per_gray: relief.cells_per_gray() * F64(scale) }
+  Maps {
+    height: height_map(relief),
+    normal: normal_map(relief),
+    pixels_per_gray: relief.cells_per_gray() * F64(scale),
+  }
 }
 
 fn height_map(relief: Relief) -> Picture {
@@ -54,4 +59,20 @@ fn height_map(relief: Relief) -> Picture {
     texel = relief.texels.at(x, y) else return black
     [u8(relief.gray_of(texel)); 3]
   })
+}
+
+// Red is how far the surface faces right, green up and blue the viewer, as OpenGL has them.
+fn normal_map(relief: Relief) -> Picture {
+  Grid.filled_by(relief.texels.width, relief.texels.height, (x, y) => {
+    texel = relief.texels.at(x, y) else return black
+
+    // A relief never faces away from the viewer, so blue is at least 128, and the pixel isn't
+    // black.
+    [channel(texel.normal.x, 0), channel(texel.normal.y, 0), channel(texel.normal.z, 128)]
+  })
+}
+
+// Maps -1 to 1 and 1 to 255. That puts 0 in the middle of 128, so level ground doesn't flicker.
+fn channel(component: F32, least: u8) -> u8 {
+  u8((128.0 + 127.0 * F64(component)).round().to_int_clamped(least, 255))
 }

@@ -47,3 +47,30 @@ test "26 layers keep their order beside a part that's far taller" {
     expect tower.height.at(x, 20)[0] > tower.height.at(x + 1, 20)[0]
   }
 }
+
+test "a ball's normals are red to the right and green at the top" {
+  normals = make(disc("round", 10), 1).normal
+  expect normals.at(10, 10) == [128, 128, 255]
+  expect normals.at(18, 10)[0] > 220 and normals.at(2, 10)[0] < 35
+  expect normals.at(10, 2)[1] > 220 and normals.at(10, 18)[1] < 35
+}
+
+test "lifting a part doesn't change its normals" {
+  grid = "grid\nAAABBBB\nAAABBBB\nAAABBBB"
+  apart = make(parse("A: round\nB: round 500%\n{grid}"), 2)
+  lifted = make(parse("A: round\nB: round 500%\nA in front of B\n{grid}"), 2)
+  expect apart.height.at(5, 3)[0] < apart.height.at(6, 3)[0]
+  expect lifted.height.at(5, 3)[0] > lifted.height.at(6, 3)[0]
+  for y in 0..6 {
+    expect lifted.normal.rows[y][..6] == apart.normal.rows[y][..6]
+  }
+}
+
+test "each normal has a length of 1" (doodle: Doodle, scale: SmallScale) {
+  for row in make(parse(doodle.text()), scale).normal.rows {
+    for pixel in row {
+      squares = pixel.sum(byte => (Int(byte) - 128).pow(2))
+      expect pixel == black or is_near(F64(squares).sqrt(), 127.0, 1.0)
+    }
+  }
+}
