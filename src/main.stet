@@ -32,7 +32,11 @@ fn describe_circle(drawing: Drawing, circle: Circle) -> Text {
 }
 
 fn save(pictures: Maps, folder: Path, input: Path) {
-  files = [("height.ppm", pictures.height), ("normal.ppm", pictures.normal)]
+  files = [
+    ("height.ppm", pictures.height),
+    ("normal.ppm", pictures.normal),
+    ("preview.ppm", pictures.preview),
+  ]
   for (name, _) in files {
     if io.is_same_file("{folder}/{name}", input) {
       fail Failure.cannot_start("saving {name} would overwrite the drawing")

@@ -4,10 +4,11 @@ import ./grid { Grid }
 import ./layers { arrange }
 import ./lift { touch }
 import ./ppm { Picture, black }
+import ./preview { gutter }
 import ./relief { Relief }
 import ./surface { Scale }
 
-pub data Maps { height: Picture, normal: Picture, pixels_per_gray: F64 }
+pub data Maps { height: Picture, normal: Picture, preview: Picture, pixels_per_gray: F64 }
 
 spec fn letter_at(drawing: Drawing, scale: Scale, x: Int, y: Int) -> Letter? {
   if drawing.cells.has(x / scale, y / scale) {
@@ -26,10 +27,21 @@ spec fn has_silhouette(picture: Picture, drawing: Drawing, scale: Scale) -> Bool
     }
 }
 
+spec fn has_nine_silhouettes(sheet: Picture, drawing: Drawing, scale: Scale) -> Bool {
+  across = drawing.cells.width * scale + gutter
+  down = drawing.cells.height * scale + gutter
+  sheet.width == 3 * across - gutter
+    and sheet.height == 3 * down - gutter
+    and every y in 0..sheet.height, x in 0..sheet.width {
+      (sheet.at(x, y) == black) == (letter_at(drawing, scale, x % across, y % down) is none)
+    }
+}
+
 // Fails with a `layers.Circle` if the drawing's overlaps have one.
 pub fn make(drawing: Drawing, scale: Scale) -> Maps {
   claim if succeeds { has_silhouette(result.height, drawing, scale) }
   claim if succeeds { has_silhouette(result.normal, drawing, scale) }
+  claim if succeeds { has_nine_silhouettes(result.preview, drawing, scale) }
 
   // A part that's declared to be in front is a lighter gray all along the shared border.
   claim if succeeds {
@@ -50,6 +62,7 @@ pub fn make(drawing: Drawing, scale: Scale) -> Maps {
   Maps {
     height: height_map(relief),
     normal: normal_map(relief),
+    preview: preview.sheet(drawing, relief, scale),
     pixels_per_gray: relief.cells_per_gray() * F64(scale),
   }
 }
