@@ -38,7 +38,8 @@ type Window = [[F64; 5]; 5]
 
 type Patch {
   bulges: Window = [[0.0; 5]; 5],
-  known: Window = [[1.0; 5]; 5],  // This is 0 under a part in front, where the bulge isn't known.
+  creases: Window = [[0.0; 5]; 5],  // This is 1 on the part's own crease lines.
+  known: Window = [[1.0; 5]; 5],    // This is 0 under a part in front, where the bulge isn't known.
 }
 
 fn Patch.around(
@@ -54,7 +55,10 @@ fn Patch.around(
     for column in 0..5 {
       (x, y) = (cell_x + column - 2, cell_y + row - 2)
       match membrane.neighbor(cells, layers, own, x, y) {
-        :joined => patch.bulges[row][column] = bulges.at(x, y)
+        :joined => {
+          patch.bulges[row][column] = bulges.at(x, y)
+          if cells.at(x, y)?.is_crease == true { patch.creases[row][column] = 1.0 }
+        }
         :covered => patch.known[row][column] = 0.0
         :pinned => {}
       }
@@ -83,6 +87,7 @@ fn Patch.sample(self, part: Part, column: Int, row: Int, scale: Scale) -> (Size,
 const flat_thickness = 1.0
 const flat_rim_width = 1.5
 const creased_slope = 0.8
+const deepest_groove = 2.0
 
 fn Patch.height(self, part: Part, x: F64, y: F64) -> F64 {
   natural = match part.shape {
@@ -94,12 +99,17 @@ fn Patch.height(self, part: Part, x: F64, y: F64) -> F64 {
     }
   }
 
-  natural * F64(part.puff) / 100.0
+  // A groove is shallower in a thin part, so that it never cuts through.
+  groove = deepest_groove * natural / (deepest_groove + natural)
+  (natural - groove * @smooth(@creases, x, y)) * F64(part.puff) / 100.0
 }
 
-fn Patch.bulge(self, x: F64, y: F64) -> F64 {
+fn Patch.bulge(self, x: F64, y: F64) -> F64 { @smooth(@bulges, x, y) }
+
+// Returns a value between the cells, leaving out those that are covered.
+fn Patch.smooth(self, values: Window, x: F64, y: F64) -> F64 {
   (across, down) = (spline_weights(x), spline_weights(y))
-  blend(@bulges, across, down) / blend(@known, across, down)
+  blend(values, across, down) / blend(@known, across, down)
 }
 
 // This is Spalding's estimate from the bulge and its slope. It's exact across a strip, and unlike

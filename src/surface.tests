@@ -67,3 +67,28 @@ test "a stem runs level up to the edge of a part in front" {
   expect is_near(height_at(stem, 2, 29), height_at(stem, 2, 22), 0.01)
   expect is_near(normal_at(stem, 2, 29).y, 0.0, 0.01)
 }
+
+fn slab(shape: Str, is_crease: fn(Int, Int) -> Bool) -> Grid<Texel?> {
+  text = typed("A: {shape}", 15, 15, (x, y) => if is_crease(x, y) { "a" } else { "A" })
+  surface_of(parse(text))
+}
+
+test "a crease line presses a groove where it's drawn, and leaves the rest alone" {
+  shape = each("round", "flat", "creased")
+  plain = slab(shape, (_, _) => false)
+  grooved = slab(shape, (x, _) => x == 5)
+  for y in 0..15 {
+    expect 0.0 < height_at(grooved, 5, y) < height_at(plain, 5, y) - 0.2
+    expect normal_at(grooved, 4, y).x > normal_at(plain, 4, y).x
+    expect normal_at(grooved, 6, y).x < normal_at(plain, 6, y).x
+    for x in 0..15 {
+      if (x - 5).abs() >= 2 { expect height_at(grooved, x, y) == height_at(plain, x, y) }
+    }
+  }
+}
+
+test "a crease doesn't dent the part beside it" {
+  plain = surface_of(parse("A: round\nB: round\ngrid\nAABB\nAABB"))
+  grooved = surface_of(parse("A: round\nB: round\ngrid\nAaBB\nAaBB"))
+  expect grooved.at(2, 0) == plain.at(2, 0) and grooved.at(1, 0) != plain.at(1, 0)
+}
