@@ -6,10 +6,32 @@ pub type Picture = Grid<Rgb>
 
 pub const black: Rgb = [0, 0, 0]
 
+fn header(picture: Picture) -> Text { "P6\n{picture.width} {picture.height}\n255\n" }
+
+// Says that the pixel's red, green and blue are in the file, starting at `at`.
+spec fn holds(file: [u8], at: Int, pixel: Rgb) -> Bool {
+  0 <= at <= file.size - 3
+    and file[at] == pixel[0]
+    and file[at + 1] == pixel[1]
+    and file[at + 2] == pixel[2]
+}
+
 pub fn encode(picture: Picture) -> List<u8> {
-  var file = copy "P6\n{picture.width} {picture.height}\n255\n".bytes
-  for row in picture.rows {
-    for pixel in row { file.extend(pixel) }
+  claim result.size == header(picture).size + 3 * picture.width * picture.height
+  claim result.starts_with(header(picture))
+  claim every i in 0..picture.width * picture.height {
+    holds(result, header(picture).size + 3 * i, picture.at(i % picture.width, i / picture.width))
+  }
+
+  var file = header(picture).into_bytes()
+  spec start = file.size
+  for i in 0..picture.width * picture.height {
+    invariant file.size == start + 3 * i and file.starts_with(header(picture))
+    invariant every j in 0..i {
+      holds(file, start + 3 * j, picture.at(j % picture.width, j / picture.width))
+    }
+
+    file.extend(picture.at(i % picture.width, i / picture.width))
   }
 
   file
