@@ -24,6 +24,13 @@ expect_exit 0 "$PROGRAM" in maps
 test -s maps/height.ppm
 expect_text out '3 by 1 pixels'
 
+# A drawing that's refused leaves the earlier maps as they were.
+cp maps/height.ppm earlier.ppm
+printf 'A: round\nB: flat\nA in front of B\nB in front of A\ngrid\nAB\n' > circle
+expect_exit 1 "$PROGRAM" circle maps
+expect_text err 'A in front of B in front of A'
+cmp earlier.ppm maps/height.ppm
+
 expect_exit 2 "$PROGRAM" missing maps
 expect_text err 'no such file or folder'
 

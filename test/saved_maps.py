@@ -1,0 +1,77 @@
+#!/usr/bin/env python3
+# Runs the built program on the examples and on a large drawing, and checks the files that it saves
+# against the typed text, with none of the program's own code.
+import os
+import subprocess
+from pathlib import Path
+
+EXAMPLES = Path(__file__).resolve().parent.parent / "examples"
+GUTTER = 4
+BLACK = bytes(3)
+
+
+def read_ppm(path):
+    magic, size, most, body = Path(path).read_bytes().split(b"\n", 3)
+    width, height = map(int, size.split())
+    assert (magic, most, len(body)) == (b"P6", b"255", 3 * width * height), path
+    pixels = [body[at:at + 3] for at in range(0, len(body), 3)]
+    return [pixels[y * width:(y + 1) * width] for y in range(height)]
+
+
+def silhouette(rows, blank):
+    return [[item != blank for item in row] for row in rows]
+
+
+def declared_overlaps(header):
+    for line in header.splitlines():
+        fronts, found, backs = line.replace(",", " ").partition(" in front of ")
+        if found and not line.startswith("#"):
+            yield from ((front, back) for front in fronts.split() for back in backs.split())
+
+
+def check(drawing, scale):
+    subprocess.run([os.environ["PROGRAM"], drawing, "maps", "--scale", str(scale)], check=True)
+    header, grid = Path(drawing).read_text().split("\ngrid\n")
+    letters = [
+        [letter for letter in row for _ in range(scale)]
+        for row in grid.upper().split()
+        for _ in range(scale)
+    ]
+    width, height = len(letters[0]), len(letters)
+    typed = silhouette(letters, ".")
+
+    heights = read_ppm("maps/height.ppm")
+    assert silhouette(heights, BLACK) == typed
+    assert silhouette(read_ppm("maps/normal.ppm"), BLACK) == typed
+    sheet = silhouette(read_ppm("maps/preview.ppm"), BLACK)
+    for panel in range(9):
+        left, top = panel % 3 * (width + GUTTER), panel // 3 * (height + GUTTER)
+        assert [row[left:left + width] for row in sheet[top:top + height]] == typed
+
+    overlaps, met = set(declared_overlaps(header)), set()
+    for y in range(height):
+        for x in range(width):
+            for v in range(max(y - 1, 0), min(y + 2, height)):
+                for u in range(max(x - 1, 0), min(x + 2, width)):
+                    pair = (letters[y][x], letters[v][u])
+                    if pair in overlaps:
+                        met.add(pair)
+                        assert heights[y][x][0] > heights[v][u][0], (drawing, pair, x, y)
+    assert met == overlaps, f"{drawing} has parts that never meet: {overlaps - met}"
+
+
+def write_crossed_bands(path, side):
+    def ink(x, y):
+        return "C" if abs(x - y) < 5 else "B" if abs(x + y - side) < 20 else "A"
+
+    rows = ["".join(ink(x, y) for x in range(side)) for y in range(side)]
+    header = "A: round\nB: creased\nC: flat\nB in front of A\nC in front of B\ngrid\n"
+    Path(path).write_text(header + "\n".join(rows))
+
+
+for name in ["beetle.txt", "grass.txt"]:
+    check(EXAMPLES / name, 1)
+    check(EXAMPLES / name, 3)
+
+write_crossed_bands("large.txt", 400)
+check("large.txt", 1)
