@@ -16,7 +16,7 @@ import ./surface { Scale }
 data Options {
   drawing: cli.File,  // a text file, with a list of parts and a grid of their letters
   folder: cli.File,   // where to save the pictures
-  scale: Scale = 1,   // make each letter N by N pixels, from 1 to 32
+  scale: Scale = 1,   // make each letter N by N pixels
 }
 
 Options is cli.Cli {

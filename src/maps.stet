@@ -39,6 +39,7 @@ spec fn has_nine_silhouettes(sheet: Picture, drawing: Drawing, scale: Scale) -> 
 
 // Fails with a `layers.Circle` if the drawing's overlaps have one.
 pub fn make(drawing: Drawing, scale: Scale) -> Maps {
+  claim fails == (arrange(drawing.overlaps) fails)
   claim if succeeds { has_silhouette(result.height, drawing, scale) }
   claim if succeeds { has_silhouette(result.normal, drawing, scale) }
   claim if succeeds { has_nine_silhouettes(result.preview, drawing, scale) }
