@@ -18,3 +18,20 @@
 5. Round parts come out round and smooth, flat parts level, and creases where I put them.
 6. The normal map faces the way that the surface does, so the side nearest a light is the bright one.
 7. A drawing with a mistake in it is refused with the place of the mistake, and no file is touched.
+
+## Other rules
+- Parts that touch with no overlap between them each come down at the border, and neither is
+  promised to be higher.
+- A letter is lifted as a whole, even if it's drawn in several pieces. So one part can't weave over
+  and under another. Give its pieces different letters.
+- A part in front clears the part behind by at least a quarter of a letter's width, or by one gray if
+  that's more.
+- A piece whose outline is nearly all behind other parts still curves down gently toward them.
+- A part that's declared but not drawn is allowed, and so is an overlap between parts that never
+  touch. Both count toward a circle. A part in front of itself is a circle of one.
+- If there are several circles, one is named.
+- Blank lines and indentation are ignored. Comments are whole lines that begin with `#`, and come
+  before `grid`. A grid with no letters is refused.
+- A part with no color is the color of clay.
+- The folder is made if it's missing, and its three pictures are replaced, unless one is the drawing
+  itself. Each is saved whole, one after another, so a run that's stopped can leave old beside new.
