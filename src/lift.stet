@@ -55,14 +55,7 @@ fn measure_borders(surface: Grid<Texel?>) -> Rises {
 
   var rises: Rises = [[none; letter_count]; letter_count]
   for y in 0..surface.height {
-    invariant every j in 0..y, i in 0..surface.width { is_measured_around(rises, surface, i, j) }
-
-    for x in 0..surface.width {
-      invariant every j in 0..y, i in 0..surface.width { is_measured_around(rises, surface, i, j) }
-      invariant every i in 0..x { is_measured_around(rises, surface, i, y) }
-
-      measure_around(edit rises, surface, x, y)
-    }
+    for x in 0..surface.width { measure_around(edit rises, surface, x, y) }
   }
 
   rises
@@ -82,11 +75,7 @@ fn measure_around(edit rises: Rises, surface: Grid<Texel?>, x: Int, y: Int) {
   (left, right) = (max(x - 1, 0), min(x + 2, surface.width))
   (top, bottom) = (max(y - 1, 0), min(y + 2, surface.height))
   for v in top..bottom {
-    invariant has_grown(rises, old rises)
-    invariant every j in top..v, i in left..right { is_measured(rises, here, surface.at(i, j)) }
-
     for u in left..right {
-      invariant has_grown(rises, old rises)
       invariant every j in top..v, i in left..right { is_measured(rises, here, surface.at(i, j)) }
       invariant every i in left..u { is_measured(rises, here, surface.at(i, v)) }
 

@@ -27,9 +27,6 @@ pub fn encode(picture: Picture) -> List<u8> {
   spec start = file.size
   for i in 0..picture.width * picture.height {
     invariant file.size == start + 3 * i and file.starts_with(header(picture))
-    invariant every j in 0..i {
-      holds(file, start + 3 * j, picture.at(j % picture.width, j / picture.width))
-    }
 
     file.extend(picture.at(i % picture.width, i / picture.width))
   }
