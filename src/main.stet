@@ -31,20 +31,45 @@ fn describe_circle(drawing: Drawing, circle: Circle) -> Text {
   "the overlaps go round in a circle: {labels.join(" in front of ")}"
 }
 
+fn path_in(folder: Path, name: Str) -> Path { "{folder}/{name}" }
+
 fn save(pictures: Maps, folder: Path, input: Path) {
+  // The drawing is never overwritten.
+  claim before io.save(path, _, _) { io.is_same_file(path, input) returned false }
+  claim never uses files except [files.read, io.make_folders, io.save]
+
+  // Each picture is saved under its own name, and none is left out.
+  claim before io.save(path, contents, _) {
+    (identical(path, path_in(folder, "height.ppm")) and contents == ppm.encode(pictures.height))
+      or (identical(path, path_in(folder, "normal.ppm"))
+        and contents == ppm.encode(pictures.normal))
+      or (identical(path, path_in(folder, "preview.ppm"))
+        and contents == ppm.encode(pictures.preview))
+  }
+
+  claim if succeeds {
+    every name in ["height.ppm", "normal.ppm", "preview.ppm"] {
+      any io.save(path, _, _) returned _ { identical(path, path_in(folder, name)) }
+    }
+  }
+
   files = [
     ("height.ppm", pictures.height),
     ("normal.ppm", pictures.normal),
     ("preview.ppm", pictures.preview),
   ]
-  for (name, _) in files {
-    if io.is_same_file("{folder}/{name}", input) {
+  for at, (name, _) in files {
+    invariant every i in 0..at {
+      io.is_same_file(path_in(folder, files[i].0), input) returned false
+    }
+
+    if io.is_same_file(path_in(folder, name), input) {
       fail Failure.cannot_start("saving {name} would overwrite the drawing")
     }
   }
 
   io.make_folders(folder)
-  for (name, picture) in files { io.save("{folder}/{name}", ppm.encode(picture)) }
+  for (name, picture) in files { io.save(path_in(folder, name), ppm.encode(picture)) }
 }
 
 fn run(options: Options) {

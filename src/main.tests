@@ -33,12 +33,23 @@ test "wrong options and files each have their exit code" with scenarios {
   })
 }
 
-test "the drawing is never overwritten" with scenarios {
+const picture_names = ["height.ppm", "normal.ppm", "preview.ppm"]
+
+test "the drawing is never overwritten, and nothing is saved beside it" with scenarios {
+  name = picture_names[each(0..3)]
   with_drawing(pebble, () => {
-    write_file("height.ppm", pebble)
-    stderr = "puff: saving height.ppm would overwrite the drawing\n"
-    expect run_command("height.ppm .") == CommandResult { exit_code: 2, stderr }
-    expect read_file("height.ppm") == pebble
+    write_file("art/{name}", pebble)
+    stderr = "puff: saving {name} would overwrite the drawing\n"
+    for folder in ["art", "./art/", "art/../art"] {
+      expect run_command("art/{name} {folder}") == CommandResult { exit_code: 2, stderr }
+    }
+
+    for other in picture_names {
+      expect read_file("art/{other}") == if other == name { pebble } else { none }
+    }
+
+    // The name alone is no reason to refuse.
+    expect run_command("art/{name} out").exit_code == 0
   })
 }
 
