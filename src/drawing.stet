@@ -28,8 +28,16 @@ pub fn Drawing.part(self, letter: Letter) -> read Part {
   @parts.get(letter) else panic("a drawing declares every letter that it uses")
 }
 
-// Returns what messages call a part, such as "W (wings)".
+// What messages call a part: its letter, and its name if it has one, as in "W (wings)".
+pub spec fn label_of(drawing: Drawing, letter: Letter) -> [u8] {
+  initial = [u8('A' + letter)]
+  part = drawing.parts.get(letter) else return initial
+  if part.name.size == 0 { initial } else { initial + " (" + part.name + ")" }
+}
+
 pub fn Drawing.label(self, letter: Letter) -> Text {
+  claim result == label_of(self, letter)
+
   name = @part(letter).name
   if name.is_empty() { "{capital(letter)}" } else { "{capital(letter)} ({name})" }
 }

@@ -26,10 +26,14 @@ spec fn is_chain(parts: [Letter], declared: [Overlap]) -> Bool {
   }
 }
 
-spec fn is_circle(parts: [Letter], declared: [Overlap]) -> Bool {
+pub spec fn is_circle(parts: [Letter], declared: [Overlap]) -> Bool {
   parts.size > 0
     and is_chain(parts, declared)
     and declared.has(Overlap { front: parts[parts.size - 1], back: parts[0] })
+}
+
+pub spec fn has_no_repeats(parts: [Letter]) -> Bool {
+  every j in 0..parts.size, i in 0..j { parts[i] != parts[j] }
 }
 
 pub fn Layers.is_in_front(self, front: Letter, back: Letter) -> Bool {
@@ -41,7 +45,9 @@ pub fn arrange(declared: [Overlap]) -> Layers {
     every each in declared { result.is_in_front(each.front, each.back) }
   }
 
-  claim if fails Circle(circle) { is_circle(circle.parts, declared) }
+  claim if fails Circle(circle) {
+    is_circle(circle.parts, declared) and has_no_repeats(circle.parts)
+  }
 
   back_to_front = sort_parts(declared)
   var overlaps = Set.of(declared)
@@ -62,7 +68,9 @@ fn sort_parts(declared: [Overlap]) -> List<Letter> {
   }
 
   claim if succeeds { is_stacked(result, Set.of(declared)) }
-  claim if fails Circle(circle) { is_circle(circle.parts, declared) }
+  claim if fails Circle(circle) {
+    is_circle(circle.parts, declared) and has_no_repeats(circle.parts)
+  }
 
   var placed = List<Letter>()
   loop {
@@ -98,11 +106,14 @@ fn next_to_place(start: Letter, placed: [Letter], declared: [Overlap]) -> Letter
     }
   }
 
-  claim if fails Circle(circle) { is_circle(circle.parts, declared) }
+  claim if fails Circle(circle) {
+    is_circle(circle.parts, declared) and has_no_repeats(circle.parts)
+  }
 
   var path: List<Letter> = [start]
   loop {
     invariant path.size > 0 and is_chain(path, declared) and not placed.has(path[path.size - 1])
+    invariant has_no_repeats(path)
 
     here = path[path.size - 1]
     step = declared.first_where(each => each.front == here and not placed.has(each.back))

@@ -5,7 +5,7 @@
 import cli
 import io
 import system
-import ./drawing { Drawing }
+import ./drawing { Drawing, Letter, label_of }
 import ./layers { Circle }
 import ./maps { Maps }
 import ./parse { parse }
@@ -26,9 +26,35 @@ Options is cli.Cli {
 // Each case holds the message for the user.
 type Failure = refused(Text) | cannot_start(Text) | cannot_save(Text)
 
+const circle_heading = "the overlaps go round in a circle: "
+
+// The message names each part of the circle in turn and no other, and ends with the first again.
+spec fn names_circle(message: [u8], drawing: Drawing, parts: [Letter]) -> Bool {
+  parts.size > 0
+    and message
+      == circle_heading
+        + parts.flat_map(letter => label_of(drawing, letter) + " in front of ")
+        + label_of(drawing, parts[0])
+}
+
 fn describe_circle(drawing: Drawing, circle: Circle) -> Text {
+  claim names_circle(result, drawing, circle.parts)
+
   labels = (circle.parts + circle.parts[..1]).map(letter => drawing.label(letter))
-  "the overlaps go round in a circle: {labels.join(" in front of ")}"
+  proof joins_labels(labels, drawing, circle.parts)
+  "{circle_heading}{labels.join(" in front of ")}"
+}
+
+proof fn joins_labels(labels: [[u8]], drawing: Drawing, parts: [Letter]) {
+  require labels.size == parts.size + 1
+  require every i in 0..parts.size { labels[i] == label_of(drawing, parts[i]) }
+  claim labels.join(" in front of ")
+    == parts.flat_map(letter => label_of(drawing, letter) + " in front of ") + labels[parts.size]
+  decreases parts.size
+
+  if parts.size > 0 {
+    joins_labels(labels[..parts.size], drawing, parts[..parts.size - 1])
+  }
 }
 
 fn path_in(folder: Path, name: Str) -> Path { "{folder}/{name}" }
@@ -76,6 +102,11 @@ fn run(options: Options) {
   // A drawing that's refused touches no file.
   claim before save(_, _, _) { parse returned _ and maps.make returned _ }
   claim never uses files except [files.read, save]
+
+  // A circle is refused with a message that names its parts.
+  claim every maps.make(drawing, _) failed circle {
+    fails :refused(message) and names_circle(message, drawing, circle.parts)
+  }
 
   input = options.drawing.path()
   text = io.read_text(input) catch e { fail Failure.cannot_start("{e}") }

@@ -1,5 +1,6 @@
 // These tests run the real main on a simulated machine.
 import server/scenarios { CommandResult, read_file, read_file_bytes, run_command, write_file }
+import ./drawing { capital }
 
 // Runs a test's commands on a machine that has this drawing in the file "in".
 fn with_drawing(text: Str, scene: fn()) {
@@ -80,5 +81,18 @@ test "a circle is refused, and its parts are named" with scenarios {
       + "H (head) in front of W (wings) in front of L in front of H (head)\n"
     expect run_command("in out") == CommandResult { exit_code: 1, stderr }
     expect read_file_bytes("out/height.ppm") is none
+  })
+}
+
+test "a circle of any length is named in full" with scenarios {
+  size = each(1, 2, 4, 26)
+  letters = List.filled_by(size + 1, i => capital(i % size))
+  parts = letters[..size].map(letter => "{letter} part {letter}: round\n").join("")
+  claims = List.filled_by(size, i => "{letters[i]} in front of {letters[i + 1]}\n").join("")
+  with_drawing("{parts}{claims}grid\nA", () => {
+    var stderr = "puff: in: the overlaps go round in a circle: "
+    for letter in letters[..size] { stderr.add("{letter} (part {letter}) in front of ") }
+    stderr.add("A (part A)\n")
+    expect run_command("in out") == CommandResult { exit_code: 1, stderr }
   })
 }

@@ -1,7 +1,7 @@
 // Makes a drawing's pictures. The claims here tie the finished pictures to what the artist typed.
 import ./drawing { Drawing, Letter, Overlap }
 import ./grid { Grid }
-import ./layers { arrange }
+import ./layers { Circle, arrange, has_no_repeats, is_circle }
 import ./lift { touch }
 import ./ppm { Picture, black }
 import ./preview { gutter }
@@ -40,6 +40,10 @@ spec fn has_nine_silhouettes(sheet: Picture, drawing: Drawing, scale: Scale) -> 
 // Fails with a `layers.Circle` if the drawing's overlaps have one.
 pub fn make(drawing: Drawing, scale: Scale) -> Maps {
   claim fails == (arrange(drawing.overlaps) fails)
+  claim if fails Circle(circle) {
+    is_circle(circle.parts, drawing.overlaps) and has_no_repeats(circle.parts)
+  }
+
   claim if succeeds { has_silhouette(result.height, drawing, scale) }
   claim if succeeds { has_silhouette(result.normal, drawing, scale) }
   claim if succeeds { has_nine_silhouettes(result.preview, drawing, scale) }
