@@ -9,21 +9,33 @@ pub type Lifts { amounts: [Size; letter_count] }
 
 pub fn Lifts.height_of(self, texel: Texel) -> Int { texel.height + @amounts[texel.letter] }
 
+// A lift moves the whole part by one amount, and never downward.
+pub proof fn lifting_keeps_shape(lifts: Lifts, a: Texel, b: Texel) {
+  require a.letter == b.letter
+  claim lifts.height_of(a) - lifts.height_of(b) == a.height - b.height
+  claim lifts.height_of(a) >= a.height
+}
+
 // Two pixels touch if they share a side or a corner.
 pub spec fn touch(x: Int, y: Int, u: Int, v: Int) -> Bool { -1 <= u - x <= 1 and -1 <= v - y <= 1 }
 
-// Returns the least lifts that put each part `gap` above those behind it, wherever they touch.
-pub fn lift(surface: Grid<Texel?>, layers: Layers, gap: Size) -> Lifts {
-  claim every y in 0..surface.height, x in 0..surface.width {
+// Each part is at least `gap` above those behind it, wherever they touch.
+pub spec fn is_clear(lifts: Lifts, surface: Grid<Texel?>, layers: Layers, gap: Int) -> Bool {
+  every y in 0..surface.height, x in 0..surface.width {
     every v in 0..surface.height, u in 0..surface.width {
       if touch(x, y, u, v)
           and surface.at(x, y) is some(front)
           and surface.at(u, v) is some(back)
           and layers.is_in_front(front.letter, back.letter) {
-        result.height_of(front) >= result.height_of(back) + gap
+        lifts.height_of(front) >= lifts.height_of(back) + gap
       }
     }
   }
+}
+
+// Returns the least lifts that put each part `gap` above those behind it, wherever they touch.
+pub fn lift(surface: Grid<Texel?>, layers: Layers, gap: Size) -> Lifts {
+  claim is_clear(result, surface, layers, gap)
 
   stack(measure_borders(surface), layers, gap)
 }

@@ -1,7 +1,7 @@
 // The surface with its parts lifted into order, and fitted to the 255 grays of a height map.
 import ./grid { Grid }
 import ./layers { Layers }
-import ./lift { Lifts, lift, touch }
+import ./lift { Lifts, is_clear, lift, touch }
 import ./surface { Texel, units_per_cell }
 
 const gray_count = 255  // Black is kept for the background.
@@ -28,10 +28,20 @@ pub fn Relief.new(take texels: Grid<Texel?>, layers: Layers) -> Relief {
     }
   }
 
+  // A part in front clears the part behind by a quarter of a letter, or by one gray if that's more.
+  claim is_clear(
+    result.lifts,
+    result.texels,
+    layers,
+    max(units_per_cell / 4, result.units_per_gray),
+  )
+
   // A gap of less than one gray could be rounded away, but widening it makes the relief taller, and
   // so each gray deeper. This soon settles, since at most 25 gaps are stacked in the 255 grays.
   var gap: Size = least_gap
   loop {
+    invariant gap >= least_gap
+
     lifts = lift(texels, layers, gap)
     units_per_gray = highest_point(texels, lifts) / gray_count + 1
     if units_per_gray <= gap { return Relief { texels, lifts, units_per_gray } }
