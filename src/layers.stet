@@ -40,9 +40,18 @@ pub fn Layers.is_in_front(self, front: Letter, back: Letter) -> Bool {
   @overlaps.has(Overlap { front, back })
 }
 
+spec fn obeys(layers: Layers, declared: [Overlap]) -> Bool {
+  every each in declared { layers.is_in_front(each.front, each.back) }
+}
+
 pub fn arrange(declared: [Overlap]) -> Layers {
-  claim if succeeds {
-    every each in declared { result.is_in_front(each.front, each.back) }
+  claim if succeeds { obeys(result, declared) }
+
+  // No overlap is made up: each is one that every way of obeying the claims has to have.
+  claim every other: Layers, front: Letter, back: Letter {
+    if succeeds and obeys(other, declared) and result.is_in_front(front, back) {
+      other.is_in_front(front, back)
+    }
   }
 
   claim if fails Circle(circle) {
@@ -54,6 +63,11 @@ pub fn arrange(declared: [Overlap]) -> Layers {
   while missing_shortcut(overlaps) is some((front, middle, back)) {
     invariant is_stacked(back_to_front, overlaps)
     invariant every each in declared { overlaps.has(each) }
+    invariant every other: Layers, a: Letter, b: Letter {
+      if obeys(other, declared) and overlaps.has(Overlap { front: a, back: b }) {
+        other.is_in_front(a, b)
+      }
+    }
 
     prove back_to_front.has(middle)
     overlaps.add(Overlap { front, back })
@@ -167,7 +181,7 @@ pub proof fn circles_are_refused(declared: [Overlap], parts: [Letter]) {
 }
 
 proof fn chain_carries_through(layers: Layers, declared: [Overlap], parts: [Letter], end: Int) {
-  require every each in declared { layers.is_in_front(each.front, each.back) }
+  require obeys(layers, declared)
   require is_chain(parts, declared) and 0 <= end < parts.size
   claim end == 0 or layers.is_in_front(parts[0], parts[end])
 

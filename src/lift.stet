@@ -33,9 +33,17 @@ pub spec fn is_clear(lifts: Lifts, surface: Grid<Texel?>, layers: Layers, gap: I
   }
 }
 
+// No part is lifted further by `lifts` than by `other`.
+pub spec fn is_no_higher(lifts: Lifts, other: Lifts) -> Bool {
+  every letter in 0..letter_count { lifts.amounts[letter] <= other.amounts[letter] }
+}
+
 // Returns the least lifts that put each part `gap` above those behind it, wherever they touch.
 pub fn lift(surface: Grid<Texel?>, layers: Layers, gap: Size) -> Lifts {
   claim is_clear(result, surface, layers, gap)
+  claim every other: Lifts {
+    if is_clear(other, surface, layers, gap) { is_no_higher(result, other) }
+  }
 
   stack(measure_borders(surface), layers, gap)
 }
@@ -60,7 +68,28 @@ spec fn is_measured_around(rises: Rises, surface: Grid<Texel?>, x: Int, y: Int) 
   }
 }
 
+// Two touching pixels of these parts differ by just this much.
+spec fn has_rise(surface: Grid<Texel?>, front: Int, back: Int, rise: Int) -> Bool {
+  any y in 0..surface.height, x in 0..surface.width {
+    any v in 0..surface.height, u in 0..surface.width {
+      touch(x, y, u, v)
+        and surface.at(x, y) is some(a)
+        and surface.at(u, v) is some(b)
+        and a.letter == front
+        and b.letter == back
+        and rise == b.height - a.height
+    }
+  }
+}
+
+spec fn are_real(rises: Rises, surface: Grid<Texel?>) -> Bool {
+  every a in 0..letter_count, b in 0..letter_count {
+    if rises[a][b] is some(rise) { has_rise(surface, a, b, rise) }
+  }
+}
+
 fn measure_borders(surface: Grid<Texel?>) -> Rises {
+  claim are_real(result, surface)
   claim every y in 0..surface.height, x in 0..surface.width {
     is_measured_around(result, surface, x, y)
   }
@@ -82,6 +111,7 @@ spec fn has_grown(rises: Rises, before: Rises) -> Bool {
 fn measure_around(edit rises: Rises, surface: Grid<Texel?>, x: Int, y: Int) {
   require surface.has(x, y)
   claim is_measured_around(rises, surface, x, y) and has_grown(rises, old rises)
+  claim if are_real(old rises, surface) { are_real(rises, surface) }
 
   here = surface.at(x, y) else return
   (left, right) = (max(x - 1, 0), min(x + 2, surface.width))
@@ -90,9 +120,11 @@ fn measure_around(edit rises: Rises, surface: Grid<Texel?>, x: Int, y: Int) {
     for u in left..right {
       invariant every j in top..v, i in left..right { is_measured(rises, here, surface.at(i, j)) }
       invariant every i in left..u { is_measured(rises, here, surface.at(i, v)) }
+      invariant if are_real(old rises, surface) { are_real(rises, surface) }
 
       there = surface.at(u, v) else continue
       rise = there.height - here.height
+      prove has_rise(surface, here.letter, there.letter, rise)
       rises[here.letter][there.letter] = max(rises[here.letter][there.letter] else rise, rise)
     }
   }
@@ -112,16 +144,30 @@ spec fn clears(
   }
 }
 
+spec fn all_clear(lifts: Lifts, rises: Rises, layers: Layers, gap: Int) -> Bool {
+  every front: Letter { clears(lifts.amounts, rises, layers, gap, front) }
+}
+
 // Working from the back means that a part's lift is settled before anything has to clear it.
 fn stack(rises: Rises, layers: Layers, gap: Size) -> Lifts {
   claim every front: Letter { clears(result.amounts, rises, layers, gap, front) }
+  claim every other: Lifts {
+    if all_clear(other, rises, layers, gap) { is_no_higher(result, other) }
+  }
 
   var amounts: [Size; letter_count] = [0; letter_count]
   for at, front in layers.back_to_front {
     invariant every i in 0..at { clears(amounts, rises, layers, gap, layers.back_to_front[i]) }
+    invariant every other: Lifts {
+      if all_clear(other, rises, layers, gap) { is_no_higher(Lifts { amounts }, other) }
+    }
 
     var needed = 0
     for back in 0..letter_count {
+      invariant every other: Lifts {
+        if all_clear(other, rises, layers, gap) { needed <= other.amounts[front] }
+      }
+
       invariant every b in 0..back {
         if layers.is_in_front(front, b) and rises[front][b] is some(rise) {
           needed >= amounts[b] + rise + gap

@@ -73,6 +73,18 @@ pub fn make(drawing: Drawing, scale: Scale) -> Maps {
 }
 
 fn height_map(relief: Relief) -> Picture {
+  // Each pixel is a pure gray, and the lifted surface there is within that gray's band of heights.
+  claim result.width == relief.texels.width and result.height == relief.texels.height
+  claim every y in 0..result.height, x in 0..result.width {
+    if relief.texels.at(x, y) is some(texel) {
+      [red, green, blue] = result.at(x, y)
+      top = red * relief.units_per_gray
+      green == red
+        and blue == red
+        and top - relief.units_per_gray <= relief.lifts.height_of(texel) < top
+    }
+  }
+
   Grid.filled_by(relief.texels.width, relief.texels.height, (x, y) => {
     texel = relief.texels.at(x, y) else return black
     [u8(relief.gray_of(texel)); 3]

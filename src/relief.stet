@@ -1,7 +1,7 @@
 // The surface with its parts lifted into order, and fitted to the 255 grays of a height map.
 import ./grid { Grid }
 import ./layers { Layers }
-import ./lift { Lifts, is_clear, lift, touch }
+import ./lift { Lifts, is_clear, is_no_higher, lift, touch }
 import ./surface { Texel, units_per_cell }
 
 const gray_count = 255  // Black is kept for the background.
@@ -13,6 +13,15 @@ pub type Relief {
   pub readonly texels: Grid<Texel?>,
   pub readonly lifts: Lifts,
   pub readonly units_per_gray: Step,
+}
+
+// A quarter of a letter's width, or one gray if that's more.
+spec fn clearance(relief: Relief) -> Int { max(units_per_cell / 4, relief.units_per_gray) }
+
+spec fn fits(texels: Grid<Texel?>, lifts: Lifts, ceiling: Int) -> Bool {
+  every row in texels.rows, pixel in row {
+    if pixel is some(texel) { lifts.height_of(texel) <= ceiling }
+  }
 }
 
 pub fn Relief.new(take texels: Grid<Texel?>, layers: Layers) -> Relief {
@@ -28,19 +37,27 @@ pub fn Relief.new(take texels: Grid<Texel?>, layers: Layers) -> Relief {
     }
   }
 
-  // A part in front clears the part behind by a quarter of a letter, or by one gray if that's more.
-  claim is_clear(
-    result.lifts,
-    result.texels,
-    layers,
-    max(units_per_cell / 4, result.units_per_gray),
-  )
+  // Each part in front clears the parts behind, and none is lifted further than that takes.
+  claim is_clear(result.lifts, result.texels, layers, clearance(result))
+  claim every other: Lifts {
+    if is_clear(other, result.texels, layers, clearance(result)) {
+      is_no_higher(result.lifts, other)
+    }
+  }
+
+  // Every height has a gray, and the grays are as fine as that allows.
+  claim fits(result.texels, result.lifts, 255 * result.units_per_gray - 1)
+  claim result.units_per_gray == 1
+    or not fits(result.texels, result.lifts, 255 * (result.units_per_gray - 1) - 1)
 
   // A gap of less than one gray could be rounded away, but widening it makes the relief taller, and
   // so each gray deeper. This soon settles, since at most 25 gaps are stacked in the 255 grays.
   var gap: Size = least_gap
   loop {
     invariant gap >= least_gap
+    invariant gap == least_gap or every other: Lifts {
+      if is_clear(other, texels, layers, gap) { not fits(texels, other, 255 * (gap - 1) - 1) }
+    }
 
     lifts = lift(texels, layers, gap)
     units_per_gray = highest_point(texels, lifts) / gray_count + 1
@@ -50,6 +67,9 @@ pub fn Relief.new(take texels: Grid<Texel?>, layers: Layers) -> Relief {
 }
 
 fn highest_point(texels: Grid<Texel?>, lifts: Lifts) -> Size {
+  claim fits(texels, lifts, result)
+  claim result == 0 or not fits(texels, lifts, result - 1)
+
   var highest: Size = 0
   for row in texels.rows {
     for pixel in row {
