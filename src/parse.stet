@@ -2,6 +2,7 @@
 import colors { Color }
 import ./drawing { Cell, Drawing, Letter, Overlap, Part, Puff, Shape, capital }
 import ./grid { Grid }
+import ./notation { filled_lines, grid_line, has_typed_cells, is_typed_as, is_typed_row }
 
 pub type Problem =
   | unknown_line
@@ -45,13 +46,12 @@ data Line { number: Int, text: Str }
 fn Line.mistake(self, take problem: Problem) -> Mistake { Mistake { line: @number, problem } }
 
 pub fn parse(text: Str) -> Drawing {
-  var lines = List<Line>()
-  for index, line in text.trim_prefix("\u{feff}").lines() {
-    if not line.is_blank() { lines.push(Line { number: index + 1, text: line }) }
-  }
+  claim if succeeds { has_typed_cells(result.cells.rows, text) }
 
+  lines = number_lines(text)
   grid_at = lines.find_where(line => line.text.trim() == "grid")
     else fail Mistake { line: lines.last()?.number else 1, problem: :no_grid }
+  prove grid_line(text) == grid_at
   statements = lines[..grid_at].filter(line => not line.text.trim().starts_with("#"))
 
   // The parts are read first, so that an overlap may come before the parts that it names.
@@ -74,6 +74,21 @@ pub fn parse(text: Str) -> Drawing {
   }
 
   Drawing { parts, overlaps, cells }
+}
+
+// Returns the lines that aren't blank.
+fn number_lines(text: Str) -> List<Line> {
+  claim result.map(line => line.text) == filled_lines(text)
+
+  all = text.trim_prefix("\u{feff}").lines()
+  var lines = List<Line>()
+  for index, line in all {
+    invariant lines.map(each => each.text) == all[..index].filter(each => not each.is_blank())
+
+    if not line.is_blank() { lines.push(Line { number: index + 1, text: line }) }
+  }
+
+  lines
 }
 
 fn parse_letter(word: Str) -> Letter {
@@ -135,18 +150,16 @@ fn parse_declared_letters(text: Str, parts: Map<Letter, Part>) -> List<Letter> {
 }
 
 fn parse_grid(lines: [Line], parts: Map<Letter, Part>) -> Grid<Cell?> {
+  claim if succeeds {
+    result.height == lines.size
+      and every y in 0..lines.size { is_typed_row(result.rows[y], lines[y].text.trim()) }
+  }
+
   var rows = List<List<Cell?>>()
-  for line in lines {
-    indent = line.text.size - line.text.trim_start().size
-    var row = List<Cell?>()
-    for char in line.text.trim().chars {
-      cell = parse_cell(char, parts) catch problem {
-        fail Mistake { line: line.number, column: indent + row.size + 1, problem }
-      }
+  for at, line in lines {
+    invariant rows.size == at and every y in 0..at { is_typed_row(rows[y], lines[y].text.trim()) }
 
-      row.push(cell)
-    }
-
+    row = parse_row(line, parts)
     if rows.first() is some(first) and row.size != first.size {
       fail line.mistake(:ragged(row.size, first.size))
     }
@@ -158,7 +171,29 @@ fn parse_grid(lines: [Line], parts: Map<Letter, Part>) -> Grid<Cell?> {
   Grid.of_rows(width, rows)
 }
 
+fn parse_row(line: Line, parts: Map<Letter, Part>) -> List<Cell?> {
+  claim if succeeds { is_typed_row(result, line.text.trim()) }
+
+  indent = line.text.size - line.text.trim_start().size
+  inks = line.text.trim()
+  var row = List<Cell?>()
+  for char in inks.chars {
+    invariant row.size <= inks.size and _rest == inks.bytes[row.size..]
+    invariant every x in 0..row.size { is_typed_as(row[x], inks[x]) }
+
+    cell = parse_cell(char, parts) catch problem {
+      fail Mistake { line: line.number, column: indent + row.size + 1, problem }
+    }
+
+    row.push(cell)
+  }
+
+  row
+}
+
 fn parse_cell(char: Char, parts: Map<Letter, Part>) -> Cell? {
+  claim if succeeds { Int(char) < 128 and is_typed_as(result, u8(Int(char))) }
+
   if char == '.' { return none }
   letter = Letter.of(Int(char.lower_ascii()) - 'a') else fail Problem.bad_cell(char)
   if not parts.has(letter) { fail Problem.undeclared(letter) }
