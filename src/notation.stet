@@ -1,6 +1,6 @@
 // What a drawing's text says, for the claims to use. It's written from README.md's account of the
 // format, and shares nothing with the parser that it judges.
-import ./drawing { Cell }
+import ./drawing { Cell, Letter, Overlap }
 
 // The lines that aren't blank.
 pub spec fn filled_lines(text: Str) -> [Str] {
@@ -31,4 +31,41 @@ pub spec fn is_typed_row(row: [Cell?], inks: [u8]) -> Bool {
 pub spec fn has_typed_cells(rows: [[Cell?]], text: Str) -> Bool {
   rows.size == typed_rows(text).size
     and every y in 0..rows.size { is_typed_row(rows[y], typed_rows(text)[y]) }
+}
+
+// The lines above `grid`.
+pub spec fn heading(text: Str) -> [Str] { filled_lines(text)[..grid_line(text) else 0] }
+
+pub spec fn is_word_for(word: [u8], letter: Letter) -> Bool {
+  word.size == 1 and word[0] == 'A' + letter
+}
+
+pub spec fn mentions(words: [[u8]], letter: Letter) -> Bool {
+  any word in words { is_word_for(word, letter) }
+}
+
+// One letter comes before the words "in front of", and the other after them. A comma is a space.
+pub spec fn puts_in_front(line: [u8], front: Letter, back: Letter) -> Bool {
+  words = line.replace(",", " ").word_list()
+  any at in 0..words.size - 2 {
+    words[at] == "in"
+      and words[at + 1] == "front"
+      and words[at + 2] == "of"
+      and mentions(words[..at], front)
+      and mentions(words[at + 3..], back)
+  }
+}
+
+// A line with a colon declares a part, so neither that nor a comment can be an overlap.
+pub spec fn is_typed_in_front(text: Str, front: Letter, back: Letter) -> Bool {
+  any line in heading(text) {
+    not line.trim().starts_with("#") and not line.has(':') and puts_in_front(line, front, back)
+  }
+}
+
+// These are all the overlaps that were typed, and no others.
+pub spec fn has_typed_overlaps(overlaps: [Overlap], text: Str) -> Bool {
+  every front: Letter, back: Letter {
+    overlaps.has(Overlap { front, back }) == is_typed_in_front(text, front, back)
+  }
 }

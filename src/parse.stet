@@ -2,7 +2,10 @@
 import colors { Color }
 import ./drawing { Cell, Drawing, Letter, Overlap, Part, Puff, Shape, capital }
 import ./grid { Grid }
-import ./notation { filled_lines, grid_line, has_typed_cells, is_typed_as, is_typed_row }
+import ./notation {
+  filled_lines, heading, has_typed_overlaps, is_word_for, mentions, puts_in_front, grid_line,
+  has_typed_cells, is_typed_as, is_typed_row,
+}
 
 pub type Problem =
   | unknown_line
@@ -47,6 +50,7 @@ fn Line.mistake(self, take problem: Problem) -> Mistake { Mistake { line: @numbe
 
 pub fn parse(text: Str) -> Drawing {
   claim if succeeds { has_typed_cells(result.cells.rows, text) }
+  claim if succeeds { has_typed_overlaps(result.overlaps, text) }
 
   lines = number_lines(text)
   grid_at = lines.find_where(line => line.text.trim() == "grid")
@@ -55,7 +59,7 @@ pub fn parse(text: Str) -> Drawing {
   statements = lines[..grid_at].filter(line => not line.text.trim().starts_with("#"))
 
   // The parts are read first, so that an overlap may come before the parts that it names.
-  var parts = Map<Letter, Part>(), overlaps = List<Overlap>()
+  var parts = Map<Letter, Part>()
   for line in statements {
     (title, some(settings)) = line.text.cut(':') else continue
     (letter, part) = parse_part(title, settings) catch e { fail line.mistake(e) }
@@ -63,11 +67,8 @@ pub fn parse(text: Str) -> Drawing {
     parts[letter] = part
   }
 
-  for line in statements {
-    if line.text.has(':') { continue }
-    overlaps.append(parse_overlaps(line.text, parts) catch e { fail line.mistake(e) })
-  }
-
+  overlaps = parse_overlap_lines(statements, parts)
+  prove heading(text) == lines[..grid_at].map(line => line.text)
   cells = parse_grid(lines[grid_at + 1..], parts)
   if cells.rows.all(row => row.all(cell => cell is none)) {
     fail lines[grid_at].mistake(:nothing_drawn)
@@ -92,6 +93,8 @@ fn number_lines(text: Str) -> List<Line> {
 }
 
 fn parse_letter(word: Str) -> Letter {
+  claim if succeeds { is_word_for(word, result) }
+
   if word.size == 1 and Letter.of(Int(word[0]) - 'A') is some(letter) { return letter }
   fail Problem.not_a_capital(word)
 }
@@ -129,18 +132,69 @@ fn parse_puff(word: Str) -> Puff? {
   Puff.of(try digits.parse_digits(10))
 }
 
+fn parse_overlap_lines(statements: [Line], parts: Map<Letter, Part>) -> List<Overlap> {
+  claim if succeeds {
+    every front: Letter, back: Letter {
+      result.has(Overlap { front, back }) == any line in statements {
+        not line.text.has(':') and puts_in_front(line.text, front, back)
+      }
+    }
+  }
+
+  var overlaps = List<Overlap>()
+  for at, line in statements {
+    invariant every front: Letter, back: Letter {
+      overlaps.has(Overlap { front, back }) == any i in 0..at {
+        not statements[i].text.has(':') and puts_in_front(statements[i].text, front, back)
+      }
+    }
+
+    if line.text.has(':') { continue }
+    overlaps.append(parse_overlaps(line.text, parts) catch e { fail line.mistake(e) })
+  }
+
+  overlaps
+}
+
 // Reads a line such as "W H in front of L, A".
 fn parse_overlaps(line: Str, parts: Map<Letter, Part>) -> List<Overlap> {
-  plain = line.replace(",", " ").words().list().join(" ")
-  (before, some(after)) = plain.cut_text(" in front of ") else fail Problem.unknown_line
-  fronts = parse_declared_letters(before, parts)
-  backs = parse_declared_letters(after, parts)
+  claim if succeeds {
+    every front: Letter, back: Letter {
+      result.has(Overlap { front, back }) == puts_in_front(line, front, back)
+    }
+  }
+
+  plain = line.replace(",", " ")
+  words = plain.words().list()
+  at = find_in_front_of(words) else fail Problem.unknown_line
+  fronts = parse_declared_letters(words[..at], parts)
+  backs = parse_declared_letters(words[at + 3..], parts)
+  prove every i in 0..words.size { i == at or words[i] != "in" }
   fronts.flat_map(front => backs.map(back => Overlap { front, back }))
 }
 
-fn parse_declared_letters(text: Str, parts: Map<Letter, Part>) -> List<Letter> {
+// Returns where the words first say "in front of", with something on each side.
+fn find_in_front_of(words: [Str]) -> Int? {
+  for at in 1..words.size - 3 {
+    if words[at] == "in" and words[at + 1] == "front" and words[at + 2] == "of" { return at }
+  }
+
+  none
+}
+
+fn parse_declared_letters(words: [Str], parts: Map<Letter, Part>) -> List<Letter> {
+  claim if succeeds {
+    every letter: Letter { result.has(letter) == mentions(words, letter) }
+  }
+
+  claim if succeeds {
+    every word in words { word.size == 1 }
+  }
+
   var letters = List<Letter>()
-  for word in text.words() {
+  for at, word in words {
+    invariant every letter: Letter { letters.has(letter) == mentions(words[..at], letter) }
+
     letter = parse_letter(word)
     if not parts.has(letter) { fail Problem.undeclared(letter) }
     letters.push_unique(letter)

@@ -61,8 +61,21 @@ test complaint {
 }
 
 test "a line that's neither a part nor an overlap is refused" {
-  line = each("A behind A", "A in front of", "in front of A", ": round")
+  line = each(
+    "A behind A",
+    "A in front of",
+    "in front of A",
+    "A in front A",
+    "A, in front of ,",
+    ": round",
+  )
   expect parse("A: flat\n{line}\ngrid\nA") fails Mistake { line: 2, problem: :unknown_line, .. }
+}
+
+test "an overlap may be spaced in any way, and one in a comment or a name doesn't count" {
+  line = each("A in front of B", "\tA,in  front\tof,B,", "A A in front of B B")
+  read = parse("A: flat\nB in front of A: flat\n  # B in front of A\n{line}\ngrid\nAB")
+  expect read.overlaps == [Overlap { front: 0, back: 1 }]
 }
 
 test "damaged text is read or refused" (position: u16, new_byte: u8?) {
