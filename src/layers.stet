@@ -20,7 +20,7 @@ spec fn is_stacked(order: [Letter], overlaps: Set<Overlap>) -> Bool {
   }
 }
 
-spec fn is_chain(parts: [Letter], declared: [Overlap]) -> Bool {
+pub spec fn is_chain(parts: [Letter], declared: [Overlap]) -> Bool {
   every i in 1..parts.size {
     declared.has(Overlap { front: parts[i - 1], back: parts[i] })
   }
@@ -40,7 +40,7 @@ pub fn Layers.is_in_front(self, front: Letter, back: Letter) -> Bool {
   @overlaps.has(Overlap { front, back })
 }
 
-spec fn obeys(layers: Layers, declared: [Overlap]) -> Bool {
+pub spec fn obeys(layers: Layers, declared: [Overlap]) -> Bool {
   every each in declared { layers.is_in_front(each.front, each.back) }
 }
 
@@ -180,7 +180,7 @@ pub proof fn circles_are_refused(declared: [Overlap], parts: [Letter]) {
   }
 }
 
-proof fn chain_carries_through(layers: Layers, declared: [Overlap], parts: [Letter], end: Int) {
+pub proof fn chain_carries_through(layers: Layers, declared: [Overlap], parts: [Letter], end: Int) {
   require obeys(layers, declared)
   require is_chain(parts, declared) and 0 <= end < parts.size
   claim end == 0 or layers.is_in_front(parts[0], parts[end])

@@ -7,7 +7,8 @@ import io
 import system
 import ./drawing { Drawing, Letter, label_of }
 import ./layers { Circle }
-import ./maps { Maps }
+import ./maps { Maps, is_faithful }
+import ./notation { is_read_from }
 import ./parse { parse }
 import ./ppm
 import ./surface { Scale }
@@ -22,6 +23,10 @@ data Options {
 Options is cli.Cli {
   drawing as "DRAWING", folder as "FOLDER", scale as "-s --scale"
 }
+
+// Files are only changed by `save`, and only when `run` has accepted the drawing.
+claim never uses files except [files.read, save]
+claim never uses save except [run]
 
 // Each case holds the message for the user.
 type Failure = refused(Text) | cannot_start(Text) | cannot_save(Text)
@@ -101,9 +106,25 @@ fn save(pictures: Maps, folder: Path, input: Path) {
 fn run(options: Options) {
   // A drawing that's refused touches no file.
   claim before save(_, _, _) { parse returned _ and maps.make returned _ }
-  claim never uses files except [files.read, save]
+  claim if succeeds { save returned _ }
 
-  // A circle is refused with a message that names its parts.
+  // What's saved is faithful to the text of the file that was named, at the scale that was asked
+  // for.
+  claim before save(pictures, folder, input) {
+    identical(folder, options.folder.path())
+      and identical(input, options.drawing.path())
+      and any io.read_text(path, _) returned text {
+        identical(path, input) and any parse(_) returned drawing {
+          is_read_from(drawing, text) and is_faithful(pictures, drawing, options.scale)
+        }
+      }
+  }
+
+  // A circle in the typed overlaps is refused with a message that names its parts.
+  claim before maps.make(drawing, _) {
+    any io.read_text(_, _) returned text { is_read_from(drawing, text) }
+  }
+
   claim every maps.make(drawing, _) failed circle {
     fails :refused(message) and names_circle(message, drawing, circle.parts)
   }
@@ -125,6 +146,8 @@ fn report_error(exit_code: u8, message: Str) -> u8 {
 }
 
 fn main() -> u8 {
+  claim if run failed _ { result != 0 }
+
   options = cli.read<Options>("puff") catch e { return cli.report(e) }
   run(options) catch failure {
     return match failure {

@@ -1,7 +1,7 @@
-// Makes a drawing's pictures. The claims here tie the finished pictures to what the artist typed.
-import ./drawing { Drawing, Letter, Overlap }
+// Makes a drawing's pictures. The claims here tie the finished pictures to the drawing.
+import ./drawing { Drawing, Letter }
 import ./grid { Grid }
-import ./layers { Circle, arrange, has_no_repeats, is_circle }
+import ./layers { Circle, arrange, chain_carries_through, is_chain, has_no_repeats, is_circle }
 import ./lift { touch }
 import ./ppm { Picture, black }
 import ./preview { gutter }
@@ -37,6 +37,35 @@ spec fn has_nine_silhouettes(sheet: Picture, drawing: Drawing, scale: Scale) -> 
     }
 }
 
+spec fn is_lighter_along_border(
+  heights: Picture,
+  drawing: Drawing,
+  scale: Scale,
+  front: Letter,
+  back: Letter,
+) -> Bool {
+  every y in 0..heights.height, x in 0..heights.width {
+    every v in 0..heights.height, u in 0..heights.width {
+      if touch(x, y, u, v)
+          and letter_at(drawing, scale, x, y) == front
+          and letter_at(drawing, scale, u, v) == back {
+        heights.at(x, y)[0] > heights.at(u, v)[0]
+      }
+    }
+  }
+}
+
+// Every picture has the drawing's silhouette, and a part that's declared to be in front is a
+// lighter gray all along the shared border.
+pub spec fn is_faithful(pictures: Maps, drawing: Drawing, scale: Scale) -> Bool {
+  has_silhouette(pictures.height, drawing, scale)
+    and has_silhouette(pictures.normal, drawing, scale)
+    and has_nine_silhouettes(pictures.preview, drawing, scale)
+    and every each in drawing.overlaps {
+      is_lighter_along_border(pictures.height, drawing, scale, each.front, each.back)
+    }
+}
+
 // Fails with a `layers.Circle` if the drawing's overlaps have one.
 pub fn make(drawing: Drawing, scale: Scale) -> Maps {
   claim fails == (arrange(drawing.overlaps) fails)
@@ -44,25 +73,24 @@ pub fn make(drawing: Drawing, scale: Scale) -> Maps {
     is_circle(circle.parts, drawing.overlaps) and has_no_repeats(circle.parts)
   }
 
-  claim if succeeds { has_silhouette(result.height, drawing, scale) }
-  claim if succeeds { has_silhouette(result.normal, drawing, scale) }
-  claim if succeeds { has_nine_silhouettes(result.preview, drawing, scale) }
+  claim if succeeds { is_faithful(result, drawing, scale) }
 
-  // A part that's declared to be in front is a lighter gray all along the shared border.
-  claim if succeeds {
-    every y in 0..result.height.height, x in 0..result.height.width {
-      every v in 0..result.height.height, u in 0..result.height.width {
-        if touch(x, y, u, v)
-            and letter_at(drawing, scale, x, y) is some(front)
-            and letter_at(drawing, scale, u, v) is some(back)
-            and drawing.overlaps.has(Overlap { front, back }) {
-          result.height.at(x, y)[0] > result.height.at(u, v)[0]
-        }
-      }
+  // The order carries through a chain of claims, from its first part to its last.
+  claim every chain: List<Letter> {
+    if succeeds and chain.size > 1 and is_chain(chain, drawing.overlaps) {
+      is_lighter_along_border(result.height, drawing, scale, chain[0], chain[chain.size - 1])
     }
   }
 
   layers = arrange(drawing.overlaps)
+  prove every chain: List<Letter> {
+    if chain.size > 1 and is_chain(chain, drawing.overlaps) {
+      layers.is_in_front(chain[0], chain[chain.size - 1])
+    }
+  } by {
+    chain_carries_through(layers, drawing.overlaps, chain, chain.size - 1)
+  }
+
   relief = Relief.new(surface.sample(drawing, layers, scale), layers)
   Maps {
     height: height_map(relief),

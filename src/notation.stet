@@ -1,6 +1,6 @@
 // What a drawing's text says, for the claims to use. It's written from README.md's account of the
 // format, and shares nothing with the parser that it judges.
-import ./drawing { Cell, Letter, Overlap }
+import ./drawing { Cell, Drawing, Letter, Overlap }
 
 // The lines that aren't blank.
 pub spec fn filled_lines(text: Str) -> [Str] {
@@ -68,4 +68,8 @@ pub spec fn has_typed_overlaps(overlaps: [Overlap], text: Str) -> Bool {
   every front: Letter, back: Letter {
     overlaps.has(Overlap { front, back }) == is_typed_in_front(text, front, back)
   }
+}
+
+pub spec fn is_read_from(drawing: Drawing, text: Str) -> Bool {
+  has_typed_cells(drawing.cells.rows, text) and has_typed_overlaps(drawing.overlaps, text)
 }
