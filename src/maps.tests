@@ -75,6 +75,62 @@ test "a ball's normals are red to the right and green at the top" {
   expect normals.at(10, 2)[1] > 220 and normals.at(10, 18)[1] < 35
 }
 
+// Returns how far the normal map says that the surface rises in a step of (right, down) pixels.
+fn Maps.rise_at(self, x: Int, y: Int, right: Int, down: Int) -> F64 {
+  [red, green, blue] = @normal.at(x, y)
+  F64(down * (Int(green) - 128) - right * (Int(red) - 128)) / F64(Int(blue) - 128)
+}
+
+// A pixel's slope is taken between its edges, so a sum of slopes gives the mean height of those
+// edges, which in a groove is above the pixel's middle. This finds that mean in the height map.
+fn Maps.height_of_edges(self, x: Int, y: Int, right: Int, down: Int) -> F64 {
+  beside = Int(@height.at(x - right, y - down)[0]) + Int(@height.at(x + right, y + down)[0])
+  F64(beside + 6 * Int(@height.at(x, y)[0])) / 8.0 * @pixels_per_gray
+}
+
+// Walks across or down a square, adding up the normal map's slopes. Returns how far that strays
+// from the height map, as a share of the range of heights on the way.
+fn Maps.drift(self, right: Int, down: Int) -> F64 {
+  side = @height.width
+  var x = side / 8 * right + side / 3 * down, y = side / 8 * down + side / 3 * right
+  start = @height_of_edges(x, y, right, down)
+  var walked = start, worst = 0.0, lowest = start, highest = start
+  for _ in 0..side * 3 / 4 {
+    walked += (@rise_at(x, y, right, down) + @rise_at(x + right, y + down, right, down)) / 2.0
+    (x, y) = (x + right, y + down)
+    actual = @height_of_edges(x, y, right, down)
+    worst = max(worst, (walked - actual).abs())
+    (lowest, highest) = (min(lowest, actual), max(highest, actual))
+  }
+
+  worst / (highest - lowest)
+}
+
+test "the normal map's slopes add up to the height map, whatever the shape, puff and scale" {
+  header = "A: {each("round", "flat", "creased")} {each(10, 50, 100, 300)}%"
+
+  // At a scale of 1 a groove is one pixel wide, so the heights of its edges are only estimates.
+  (side, scale, margin) = each((8, 8, 0.04), (16, 4, 0.04), (24, 1, 0.15))
+  slab = make(
+    parse(typed(header, side, side, (x, y) => {
+      if x == side * 5 / 8 or y == side * 5 / 8 { "a" } else { "A" }
+    })),
+    scale,
+  )
+  expect slab.drift(1, 0) < margin and slab.drift(0, 1) < margin
+}
+
+test "where parts meet, each one's normals are those of its own shape and puff" {
+  grid = "grid\nAAABBB\nAAABBB\nAAABBB"
+  mixed = make(parse("A: round 50%\nB: creased 300%\n{grid}"), 2).normal
+  all_low = make(parse("A: round 50%\nB: round 50%\n{grid}"), 2).normal
+  all_tall = make(parse("A: creased 300%\nB: creased 300%\n{grid}"), 2).normal
+  expect all_low.rows != all_tall.rows
+  for y in 0..6 {
+    expect mixed.rows[y] == all_low.rows[y][..6] + all_tall.rows[y][6..]
+  }
+}
+
 test "lifting a part doesn't change its normals" {
   grid = "grid\nAAABBBB\nAAABBBB\nAAABBBB"
   apart = make(parse("A: round\nB: round 500%\n{grid}"), 2)
