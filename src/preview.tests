@@ -1,11 +1,9 @@
 import ./layers { arrange }
+import ./maps
 import ./parse { parse }
-import ./samples { disc, typed }
+import ./samples { Doodle, disc, typed }
 
-fn sheet_of(drawing: Drawing) -> Picture {
-  layers = arrange(drawing.overlaps)
-  sheet(drawing, Relief.new(surface.sample(drawing, layers, 1), layers), 1)
-}
+fn sheet_of(drawing: Drawing, scale: Scale = 1) -> Picture { maps.make(drawing, scale).preview }
 
 // Returns the red of a pixel in the panel that's lit from this side.
 fn brightness(picture: Picture, light: Light, x: Int, y: Int) -> Int {
@@ -40,6 +38,68 @@ test "a part in front casts a shadow away from the light" {
     near = brightness(picture, light, 10 + 3 * light.x, 10 + 3 * light.y)
     far = brightness(picture, light, 10 - 3 * light.x, 10 - 3 * light.y)
     expect near > far + 30
+  }
+}
+
+test "a shadow is as many letters long at any scale" {
+  scale: Scale = each(1, 3, 5)
+  header = "A: flat gray\nB: flat 730%\nB in front of A"
+  text = typed(header, 41, 41, (x, y) => if 16 <= x <= 24 and 16 <= y <= 24 { "B" } else { "A" })
+  picture = sheet_of(parse(text), scale)
+  middle = 20 * scale + scale / 2
+  for light in each_side() {
+    // The brightness at each letter, from the middle of the block away from the light.
+    trail = List.filled_by(18, i => {
+      brightness(picture, light, middle - i * scale * light.x, middle - i * scale * light.y)
+    })
+
+    // The block's top is 6.3 letters above the plate, and ends about 3 from its middle. So its
+    // shadow runs on for 7.9 letters, or 5.6 along a diagonal, and fades between two letters.
+    last_in_shadow = trail.find_last_where(red => red < trail[17] - 20)
+    expect last_in_shadow == if light.x == 0 or light.y == 0 { 10 } else { 8 }
+  }
+}
+
+type SmallScale = Int where 1 <= it <= 3
+
+// Follows a ray from the pixel all the way to the light. Returns how far, in letters, the surface
+// rises above that ray at most. A ray climbs 4 for every 5 that it goes across.
+fn depth_by_ray(relief: Relief, scale: Scale, light: Light, x: Int, y: Int) -> F64 {
+  var depth = 0.0
+  for steps in 1..max(relief.texels.width, relief.texels.height) {
+    (u, v) = (x + steps * light.x, y + steps * light.y)
+    if not relief.texels.has(u, v) { break }
+    climb = 0.8 * F64(u - x).hypot(F64(v - y)) / F64(scale)
+    depth = max(depth, letters_high(relief, u, v) - letters_high(relief, x, y) - climb)
+  }
+
+  depth
+}
+
+fn letters_high(relief: Relief, x: Int, y: Int) -> F64 {
+  texel = relief.texels.at(x, y) else return 0.0
+  F64(relief.lifts.height_of(texel)) / F64(units_per_cell)
+}
+
+test "each pixel of each panel is shaded as a ray to its light says" (
+  doodle: Doodle,
+  scale: SmallScale,
+) {
+  drawing = parse(doodle.text())
+  layers = arrange(drawing.overlaps)
+  relief = Relief.new(surface.sample(drawing, layers, scale), layers)
+  picture = sheet_of(drawing, scale)
+  for light in each_side() + [Light { x: 0, y: 0 }] {
+    for y, row in relief.texels.rows {
+      for x, pixel in row {
+        texel = pixel else continue
+        depth = depth_by_ray(relief, scale, light, x, y)
+        red = shade(drawing.part(texel.letter).color, texel.normal.to_f64(), light, depth)[0]
+
+        // The sweep adds in single precision, which can round a channel the other way.
+        expect (brightness(picture, light, x, y) - red).abs() <= 1
+      }
+    }
   }
 }
 
