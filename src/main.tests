@@ -54,6 +54,28 @@ test "the drawing is never overwritten, and nothing is saved beside it" with sce
   })
 }
 
+test "a refusal leaves all the earlier pictures as they were" with scenarios {
+  refused = each("A: round\ngrid\nAB", circular)
+  with_drawing(pebble, () => {
+    expect run_command("in out").exit_code == 0
+    earlier = picture_names.map(name => read_file_bytes("out/{name}"))
+    write_file("in", refused)
+    expect run_command("in out --scale 2").exit_code == 1
+    expect picture_names.map(name => read_file_bytes("out/{name}")) == earlier
+  })
+}
+
+test "a full disk is reported, and leaves the earlier pictures whole" with scenarios {
+  with_drawing(pebble, () => {
+    expect run_command("in out").exit_code == 0
+    earlier = picture_names.map(name => read_file_bytes("out/{name}"))
+    scenarios.main_host().edit_disk(disk => { disk.free_bytes = 0 })
+    failed = run_command("in out --scale 2")
+    expect failed.exit_code == 3 and failed.stdout == "" and failed.stderr.contains("height.ppm")
+    expect picture_names.map(name => read_file_bytes("out/{name}")) == earlier
+  })
+}
+
 test "a mistake is reported with its place" with scenarios {
   with_drawing("A: round\ngrid\nAB", () => {
     stderr = "puff: in: line 3, column 2: part B isn't declared\n"

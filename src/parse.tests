@@ -85,3 +85,90 @@ test "damaged text is read or refused" (position: u16, new_byte: u8?) {
   verdict = complaint(input.utf8_lossy())
   expect verdict == "accepted" or verdict.starts_with("line ")
 }
+
+type Few = Int where 0 <= it <= 2
+type Row = [Cell?; 3]
+
+// How one line is set out, in ways that shouldn't change what it says.
+data Spacing { blank_lines: Few, indent: Few, has_trailing_space: Bool, has_return: Bool }
+
+data Settings { shape: Shape, puff: Puff, rgb: [u8; 3], is_named: Bool }
+
+// What a test generates to get a drawing with any letters, in any layout.
+data Draft {
+  settings: [Settings; 3],
+  overlaps: List<Overlap>,
+  first_row: Row,
+  more_rows: List<Row>,
+  spacings: [Spacing; 5],
+}
+
+fn Draft.part(self, letter: Letter) -> Part {
+  settings = @settings[letter % 3]
+  [red, green, blue] = settings.rgb
+  name = if settings.is_named { "the é of {capital(letter)}" } else { "" }
+  Part { name, shape: settings.shape, color: colors.rgb(red, green, blue), puff: settings.puff }
+}
+
+// The last row is never empty, since a drawing with no letters is refused.
+fn Draft.rows(self) -> List<List<Cell?>> {
+  last: Row = [none, Cell { letter: 25, is_crease: false }, none]
+  ([@first_row] + @more_rows + [last]).map(row => copy row[..])
+}
+
+fn ink_of(cell: Cell?) -> Text {
+  drawn = cell else return "."
+  "{Char(u8(drawn.letter + if drawn.is_crease { 97 } else { 65 }))}"
+}
+
+// The parts come first, from A to Z, and then the overlaps, `grid` and the rows.
+fn Draft.lines(self) -> List<Text> {
+  parts = List.filled_by(26, letter => {
+    part = @part(letter)
+    hex = @settings[letter % 3].rgb.map(byte => Int(byte).hex(2)).join("")
+    "{capital(letter)} {part.name}: {part.shape.name} {part.puff}% #{hex}"
+  })
+
+  claims = @overlaps.map(each => "{capital(each.front)} in front of {capital(each.back)}")
+  parts + claims + ["grid"] + @rows().map(row => row.map(ink_of).join(""))
+}
+
+fn Draft.set_out(self, lines: [Text]) -> Text {
+  var text = ""
+  for index, line in lines {
+    spacing = @spacings[index % 5]
+    text.add(" \n".repeat(spacing.blank_lines) + " ".repeat(spacing.indent) + line)
+    if spacing.has_trailing_space { text.add("\t") }
+    text.add(if spacing.has_return { "\r\n" } else { "\n" })
+  }
+
+  text
+}
+
+test "a sound drawing is accepted, and reads as it was typed" (draft: Draft) {
+  read = parse(draft.set_out(draft.lines()))
+  for letter in 0..26 { expect read.part(letter) == draft.part(letter) }
+  expect read.overlaps == draft.overlaps
+  expect read.cells.rows == draft.rows()
+}
+
+test "a stray mark on any line is refused with its place" (draft: Draft, choice: u16, column: Few) {
+  var lines = draft.lines()
+  grid_at = 26 + draft.overlaps.size
+  for at in [Int(choice) % grid_at, grid_at + 1 + Int(choice) % draft.rows().size] {
+    sound = lines[at]
+    lines[at] = if at < grid_at { "{sound} ?" } else { "{sound[..column]}?{sound[column + 1..]}" }
+    text = draft.set_out(lines)
+    lines[at] = sound
+
+    above = text.cut('?').0
+    line = above.count("\n") + 1
+    place = if at < grid_at {
+      "line {line}: "
+    } else {
+      "line {line}, column {(above.cut_last('\n').1 else above).size + 1}: "
+    }
+
+    expect complaint(text).starts_with(place)
+  }
+}
