@@ -16,7 +16,8 @@ test "a drawing's maps are saved, at any scale" with scenarios {
     expect read_file_bytes("out/height.ppm") == concat(["P6\n2 1\n255\n", [242, 242, 242, 0, 0, 0]])
     expect read_file_bytes("out/normal.ppm") == concat(["P6\n2 1\n255\n", [128, 128, 255, 0, 0, 0]])
     expect read_file_bytes("out/preview.ppm")?.starts_with("P6\n14 11\n") == true
-    expect run_command("in out --scale 3").stdout.starts_with("6 by 3 pixels")
+    enlarged = "6 by 3 pixels, with 0.00659 pixels of height to a gray\n"
+    expect run_command("in out --scale 3") == CommandResult { stdout: enlarged }
     expect read_file_bytes("out/height.ppm")?.starts_with("P6\n6 3\n") == true
   })
 }

@@ -18,6 +18,7 @@ test "every part of the format is read" {
   expect read.part(11)
     == Part { name: "legs", shape: :creased, color: colors.rgb(0, 0, 0), puff: 150 }
   expect read.part(1).shape == :flat and read.part(1).puff == 100
+  expect read.part(1).color == colors.rgb(200, 170, 140)
   expect read.label(22) == "W (wing cases)" and read.label(1) == "B"
   expect read.overlaps.map(each => "{capital(each.front)}{capital(each.back)}")
     == ["WL", "WA", "BL", "BA"]
@@ -57,6 +58,8 @@ test complaint {
   "A: flat\ngrid\nAé"              => "line 3, column 2: expected a letter or a dot, but found `é`"
   "A: flat\ngrid\n#A"              => "line 3, column 1: expected a letter or a dot, but found `#`"
   "A: flat\ngrid\nAA\nA"           => "line 4: this row is 1 wide, but the first is 2 wide"
+  "A: flat\ngrid\nA\nA\n\nAA"      => "line 6: this row is 2 wide, but the first is 1 wide"
+  "\n#\nA: flat\n\ngrid\n."        => "line 5: the grid has no letters in it"
   "A: flat 1000%\ngrid\na"         => "accepted"
 }
 

@@ -6,7 +6,12 @@ pub type Picture = Grid<Rgb>
 
 pub const black: Rgb = [0, 0, 0]
 
-fn header(picture: Picture) -> Text { "P6\n{picture.width} {picture.height}\n255\n" }
+fn header(picture: Picture) -> Text {
+  claim result
+    == "P6\n" + signed_decimal(picture.width) + " " + signed_decimal(picture.height) + "\n255\n"
+
+  "P6\n{picture.width} {picture.height}\n255\n"
+}
 
 // Says that the pixel's red, green and blue are in the file, starting at `at`.
 spec fn holds(file: [u8], at: Int, pixel: Rgb) -> Bool {

@@ -108,3 +108,22 @@ test "a part keeps its color, and a black one still shows" {
   expect green > red + 50 and red == blue
   expect sheet_of(disc("round black", 4)).at(7, 6)[0] > 10
 }
+
+test "each part is painted in its own color" {
+  picture = sheet_of(parse("R: flat red\nG: flat lime\nB: flat blue\ngrid\nRRRGGGBBB\nRRRGGGBBB"))
+  for strongest in 0..3 {
+    pixel = picture.at(3 * strongest + 1, 0)
+    for other in 0..3 {
+      expect other == strongest or pixel[strongest] > pixel[other] + 50
+    }
+  }
+}
+
+test "a ball's glint is on the side of the light" {
+  picture = sheet_of(disc("round black", 8))
+  for light in each_side() {
+    near = brightness(picture, light, 8 + 3 * light.x, 8 + 3 * light.y)
+    far = brightness(picture, light, 8 - 3 * light.x, 8 - 3 * light.y)
+    expect near > far + 50
+  }
+}

@@ -1,6 +1,6 @@
 import ./layers { arrange }
 import ./parse { parse }
-import ./samples { disc, is_near, typed }
+import ./samples { Doodle, disc, is_near, typed }
 
 fn surface_of(drawing: Drawing, scale: Scale = 1) -> Grid<Texel?> {
   sample(drawing, arrange(drawing.overlaps), scale)
@@ -83,6 +83,53 @@ test "a crease line presses a groove where it's drawn, and leaves the rest alone
     expect normal_at(grooved, 6, y).x < normal_at(plain, 6, y).x
     for x in 0..15 {
       if (x - 5).abs() >= 2 { expect height_at(grooved, x, y) == height_at(plain, x, y) }
+    }
+  }
+}
+
+test "a groove never cuts through, even in the thinnest part at the largest scale" {
+  header = "A: {each("round", "flat", "creased")}"
+  plain = surface_of(parse("{header}\ngrid\nAAA\nAAA\nAAA"), 32)
+  grooved = surface_of(parse("{header}\ngrid\naaa\naaa\naaa"), 32)
+  for i in 0..96 {
+    expect 0.0 < height_at(grooved, i, i) < height_at(plain, i, i)
+  }
+}
+
+test "a groove keeps its depth up to the edge of a part in front" {
+  header = "A: round\nB: round\nB in front of A"
+  stem = surface_of(parse(typed(header, 5, 41, (x, y) => if y == 30 {
+    "B"
+  } else if x == 2 {
+    "a"
+  } else {
+    "A"
+  })))
+
+  expect is_near(height_at(stem, 2, 29), height_at(stem, 2, 22), 0.01)
+}
+
+test "a drawing that's mirrored or turned has the same surface, mirrored or turned" (
+  doodle: Doodle,
+) {
+  drawing = parse(doodle.text())
+  cells = drawing.cells
+  turned = Grid.filled_by(cells.height, cells.width, (x, y) => cells.at(y, cells.height - 1 - x))
+  flipped = Grid.filled_by(cells.width, cells.height, (x, y) => cells.at(x, cells.height - 1 - y))
+  upright = surface_of(drawing, 2)
+  on_its_side = surface_of(Drawing { ..drawing, cells: turned }, 2)
+  upside_down = surface_of(Drawing { ..drawing, cells: flipped }, 2)
+  for y in 0..upright.height {
+    for x in 0..upright.width {
+      if upright.at(x, y) is none { continue }
+      (height, normal) = (height_at(upright, x, y), normal_at(upright, x, y))
+      from_bottom = upright.height - 1 - y
+      expect is_near(height_at(on_its_side, from_bottom, x), height, 0.001)
+      expect is_near(height_at(upside_down, x, from_bottom), height, 0.001)
+      expect normal_at(on_its_side, from_bottom, x).dot(vec3(normal.y, -normal.x, normal.z))
+        > 0.9999
+      expect normal_at(upside_down, x, from_bottom).dot(vec3(normal.x, -normal.y, normal.z))
+        > 0.9999
     }
   }
 }
