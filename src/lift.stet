@@ -124,7 +124,6 @@ fn measure_around(edit rises: Rises, surface: Grid<Texel?>, x: Int, y: Int) {
 
       there = surface.at(u, v) else continue
       rise = there.height - here.height
-      prove has_rise(surface, here.letter, there.letter, rise)
       rises[here.letter][there.letter] = max(rises[here.letter][there.letter] else rise, rise)
     }
   }

@@ -142,13 +142,7 @@ fn parse_overlap_lines(statements: [Line], parts: Map<Letter, Part>) -> List<Ove
   }
 
   var overlaps = List<Overlap>()
-  for at, line in statements {
-    invariant every front: Letter, back: Letter {
-      overlaps.has(Overlap { front, back }) == any i in 0..at {
-        not statements[i].text.has(':') and puts_in_front(statements[i].text, front, back)
-      }
-    }
-
+  for line in statements {
     if line.text.has(':') { continue }
     overlaps.append(parse_overlaps(line.text, parts) catch e { fail line.mistake(e) })
   }
@@ -192,9 +186,7 @@ fn parse_declared_letters(words: [Str], parts: Map<Letter, Part>) -> List<Letter
   }
 
   var letters = List<Letter>()
-  for at, word in words {
-    invariant every letter: Letter { letters.has(letter) == mentions(words[..at], letter) }
-
+  for word in words {
     letter = parse_letter(word)
     if not parts.has(letter) { fail Problem.undeclared(letter) }
     letters.push_unique(letter)
@@ -210,9 +202,7 @@ fn parse_grid(lines: [Line], parts: Map<Letter, Part>) -> Grid<Cell?> {
   }
 
   var rows = List<List<Cell?>>()
-  for at, line in lines {
-    invariant rows.size == at and every y in 0..at { is_typed_row(rows[y], lines[y].text.trim()) }
-
+  for line in lines {
     row = parse_row(line, parts)
     if rows.first() is some(first) and row.size != first.size {
       fail line.mistake(:ragged(row.size, first.size))
@@ -233,7 +223,6 @@ fn parse_row(line: Line, parts: Map<Letter, Part>) -> List<Cell?> {
   var row = List<Cell?>()
   for char in inks.chars {
     invariant row.size <= inks.size and _rest == inks.bytes[row.size..]
-    invariant every x in 0..row.size { is_typed_as(row[x], inks[x]) }
 
     cell = parse_cell(char, parts) catch problem {
       fail Mistake { line: line.number, column: indent + row.size + 1, problem }

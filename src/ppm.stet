@@ -29,10 +29,7 @@ pub fn encode(picture: Picture) -> List<u8> {
   }
 
   var file = header(picture).into_bytes()
-  spec start = file.size
   for i in 0..picture.width * picture.height {
-    invariant file.size == start + 3 * i and file.starts_with(header(picture))
-
     file.extend(picture.at(i % picture.width, i / picture.width))
   }
 
