@@ -146,7 +146,9 @@ fn report_error(exit_code: u8, message: Str) -> u8 {
 }
 
 fn main() -> u8 {
-  claim if run failed _ { result != 0 }
+  // Once the options are accepted, the exit code is 0 just when the pictures were saved.
+  claim cli.read<Options> called
+  claim if cli.read<Options> returned _ { (result == 0) == (run returned _) }
 
   options = cli.read<Options>("puff") catch e { return cli.report(e) }
   run(options) catch failure {
