@@ -7,6 +7,8 @@
   then A is also higher than C wherever those two meet.
 - **Do parts that meet only at a corner share a border?** Here they do, which is the stricter
   reading.
+- **Is a file that isn't UTF-8 a drawing with a mistake in it?** Here it's an unreadable file, so it
+  exits with 2, and the message has no line or column.
 
 ## Rules that must always hold
 1. My silhouette stays the same, pixel for pixel, in every picture.
@@ -32,6 +34,8 @@
 - If there are several circles, one is named.
 - Blank lines and indentation are ignored. Comments are whole lines that begin with `#`, and come
   before `grid`. A grid with no letters is refused.
+- A line with a colon declares a part, whatever else it says. So `B in front of A: flat` gives B the
+  name "in front of A", and isn't an overlap.
 - A part with no color is the color of clay.
 - The folder is made if it's missing, and its three pictures are replaced, unless one is the drawing
   itself. Each is saved whole, one after another, so a run that's stopped can leave old beside new.

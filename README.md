@@ -54,22 +54,43 @@ picture can't be saved.
 
 ## What's proved and what's tested
 
-Proved, for any drawing as it was read, at any scale, whenever the run finishes:
-- The height map, the normal map and all nine previews have the drawing's silhouette, pixel for pixel.
-- In the height map, a part that's declared to be in front is a lighter gray wherever it touches the
-  part behind, even at a corner.
-- Circular claims are always refused. The circle that's found is a real one, made of the declared
-  claims, so claims with no circle aren't refused as one.
-- The bytes of a PPM file hold its picture's pixels, in order.
+Proved, from the text of the file to the bytes that are saved, at any scale, whenever the run
+finishes:
+- If a drawing is accepted, its grid and its overlaps are just those that were typed.
+  src/notation.stet says what the text means. That a sound drawing is accepted is only tested.
+- The height map, the normal map and all nine previews have the typed silhouette, pixel for pixel.
+- In the height map, a part that's typed as in front is a lighter gray wherever it touches the part
+  behind, even at a corner.
+- Circular claims are always refused, and claims with no circle aren't refused as one. The message
+  names each part of a real circle, in order, and no other. Reading a part's name, and printing the
+  message, are only tested.
+- Each picture is saved under its own name, as a PPM file with its size and its pixels in order.
+  Apart from `--help`, the exit code is 0 only if all three were saved.
 - No file is written until the drawing has been read and its overlaps accepted.
+- No picture is saved to a path that was found to be the drawing itself, and each path is checked
+  first. Another program could still move files between the check and the save.
+
+Proved of the step that lifts the parts, for any surface. That it's given the right surface, and
+that the command prints the right height for a gray, are only tested.
+- The order carries through a chain of claims, and no other overlap is made up.
+- A part in front clears the part behind by a quarter of a letter, or by one gray if that's more.
+  That's before the heights are rounded to grays.
+- A lift moves a whole part by one amount, and no part is lifted further than that clearance takes.
+- Every lifted height has a gray from 1 to 255, and the height map shows that gray.
 
 Only tested:
-- Reading the typed text, the wording of messages and PPM headers, and which picture is saved under which name.
-- The shapes: how round, level and smooth they are, where creases fall, and that the solver settles.
-- The direction of the normals, and the previews' light and shadows.
-- That a lift keeps a part's shape, and is no higher than it has to be.
+- Reading the options, and a part's name, shape, color and puff.
+- That a mistake is refused with its line and column, and the wording of the other messages.
+- The shapes: how round, level and smooth they are, where creases fall, that they turn and mirror
+  with the drawing, and that the solver settles.
+- The normals: their direction, and that their slopes add up to the height map for each shape, at
+  several puffs and scales.
+- The previews' colors, light and shadows. The shadows are compared with rays that are followed one
+  by one, at several scales.
+- That a full disk leaves the earlier pictures whole.
 
-Checked as it runs: that indexes are in range, heights are finite and grays fit in a byte.
+Checked as it runs: that indexes are in range, that heights are finite and not below the ground, and
+that each letter in use has a part.
 
 There's no limit on a grid's size. On four cores the beetle takes 1.5 s at `--scale 32`, and a full
 grid of 512 by 512 letters takes 3 s, or of 1024 by 1024, 30 s. It needs about 120 bytes of memory

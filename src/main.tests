@@ -30,6 +30,9 @@ test "wrong options and files each have their exit code" with scenarios {
     expect run_command("in out --scale 33").exit_code == 2
     expect run_command("x out")
       == CommandResult { exit_code: 2, stderr: "puff: \"x\": no such file or folder\n" }
+    write_file("latin1", concat(["A b", [0xe9], "b: flat\ngrid\nA"]))
+    expect run_command("latin1 out")
+      == CommandResult { exit_code: 2, stderr: "puff: \"latin1\": it isn't UTF-8 text\n" }
     write_file("taken", "")
     expect run_command("in taken").exit_code == 3
   })
