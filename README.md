@@ -65,7 +65,7 @@ finishes:
   names each part of a real circle, in order, and no other. Reading a part's name, and printing the
   message, are only tested.
 - Each picture is saved under its own name, as a PPM file with its size and its pixels in order.
-  Apart from `--help`, the exit code is 0 only if all three were saved.
+  Once the options are accepted, the exit code is 0 only if all three were saved.
 - No file is written until the drawing has been read and its overlaps accepted.
 - No picture is saved to a path that was found to be the drawing itself, and each path is checked
   first. Another program could still move files between the check and the save.

@@ -1,5 +1,5 @@
 // What a drawing's text says, for the claims to use. It's written from README.md's account of the
-// format, and shares nothing with the parser that it judges.
+// format, and calls no function of the parser that it judges.
 import ./drawing { Cell, Drawing, Letter, Overlap }
 
 // The lines that aren't blank.
