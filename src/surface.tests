@@ -139,3 +139,10 @@ test "a crease doesn't dent the part beside it" {
   grooved = surface_of(parse("A: round\nB: round\ngrid\nAaBB\nAaBB"))
   expect grooved.at(2, 0) == plain.at(2, 0) and grooved.at(1, 0) != plain.at(1, 0)
 }
+
+test "a body that shows between two wing cases is no taller than if it filled the beetle" {
+  header = "B body: round\nW wing cases: round\nW in front of B"
+  parted = parse(typed(header, 15, 46, (x, y) => if x == 7 or y >= 40 { "B" } else { "W" }))
+  filled = parse(typed(header, 15, 46, (_, _) => "B"))
+  expect height_at(surface_of(parted), 7, 20) <= height_at(surface_of(filled), 7, 20)
+}
