@@ -54,3 +54,30 @@ test "every drawn cell bulges, and away from overlaps the pull balances the pres
     }
   }
 }
+
+test "no part bulges more than if it were drawn over all the parts in front of it" (
+  doodle: Doodle,
+) {
+  drawing = parse(doodle.text())
+  (cells, layers) = (drawing.cells, arrange(drawing.overlaps))
+  bulges = bulges_of(drawing)
+  for letter in 0..4 {
+    redrawn = Grid.filled_by(cells.width, cells.height, (x, y) => {
+      cell = cells.at(x, y) else return none
+      if layers.is_in_front(cell.letter, letter) { Cell { ..cell, letter } } else { cell }
+    })
+
+    uncovered = bulges_of(Drawing { ..drawing, cells: redrawn, overlaps: [] })
+    for y, row in cells.rows {
+      for x, cell in row {
+        if cell?.letter == letter { expect bulges.at(x, y) <= uncovered.at(x, y) + 1e-6 }
+      }
+    }
+  }
+}
+
+test "nothing bulges more than an endless strip as wide as the drawing" (doodle: Doodle) {
+  bulges = bulges_of(parse(doodle.text()))
+  reach = F64(min(bulges.width, bulges.height) + 1) / 2.0
+  expect bulges.rows.all(row => row.all(bulge => bulge <= reach * reach + 1e-6))
+}
