@@ -28,6 +28,7 @@
   and under another. Give its pieces different letters.
 - A part in front clears the part behind by at least a quarter of a letter's width, or by one gray if
   that's more.
+- A part behind is never fuller than if it filled all the room under the parts in front of it.
 - A piece whose outline is nearly all behind other parts still curves down gently toward them.
 - A part that's declared but not drawn is allowed, and so is an overlap between parts that never
   touch. Both count toward a circle. A part in front of itself is a circle of one.

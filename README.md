@@ -82,7 +82,7 @@ Only tested:
 - Reading the options, and a part's name, shape, color and puff.
 - That a mistake is refused with its line and column, and the wording of the other messages.
 - The shapes: how round, level and smooth they are, where creases fall, that they turn and mirror
-  with the drawing, and that the solver settles.
+  with the drawing, that a part behind doesn't outgrow its room, and that the solver settles.
 - The normals: their direction, and that their slopes add up to the height map for each shape, at
   several puffs and scales.
 - The previews' colors, light and shadows. The shadows are compared with rays that are followed one
@@ -94,4 +94,5 @@ that each letter in use has a part.
 
 There's no limit on a grid's size. On four cores the beetle takes 1.5 s at `--scale 32`, and a full
 grid of 512 by 512 letters takes 3 s, or of 1024 by 1024, 30 s. It needs about 120 bytes of memory
-for each pixel of the height map.
+for each pixel of the height map. Each part that's behind another adds to both: a grid of 512 by 512
+with all 26 parts stacked takes 11 s, and 600 bytes for each letter.

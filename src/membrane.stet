@@ -3,7 +3,8 @@
 // The membrane's bulge u solves Poisson's equation, -∇²u = 2, with distances in cells. So across a
 // long strip that reaches r to each side of its middle, u = r² - x².
 import graph
-import ./drawing { Cell }
+import parallel
+import ./drawing { Cell, Letter, letter_count }
 import ./grid { Grid }
 import ./layers { Layers }
 
@@ -30,7 +31,9 @@ data Node { links: [Int; 4], pinned_sides: F64 = 0.0, covered_sides: F64 = 0.0 }
 pub fn inflate(cells: Grid<Cell?>, layers: Layers) -> Grid<F64> {
   indexes = number_drawn_cells(cells)
   nodes = link_nodes(cells, layers, indexes)
-  bulges = solve(nodes, anchor_strengths(nodes))
+  var anchors = anchor_strengths(nodes)
+  hold_below(edit anchors, nodes, find_ceilings(cells, layers, indexes, nodes))
+  bulges = solve(nodes, anchors)
   Grid.filled_by(cells.width, cells.height, (x, y) => {
     if cells.at(x, y) is none { 0.0 } else { bulges[indexes.at(x, y)] }
   })
@@ -98,6 +101,58 @@ fn anchor_strengths(nodes: [Node]) -> List<F64> {
     if lacking <= 0.0 { return node.pinned_sides }
     node.pinned_sides + lacking * node.covered_sides / covered[piece]
   })
+}
+
+// For each node of a part that's partly covered, returns the bulge that it would have if its part
+// filled all the room under those in front. Other parts need no ceiling, and get 0.
+fn find_ceilings(
+  cells: Grid<Cell?>,
+  layers: Layers,
+  indexes: Grid<Int>,
+  nodes: [Node],
+) -> List<F64> {
+  var covered = Set<Letter>()
+  for y, row in cells.rows {
+    for x, cell in row {
+      if cell is some(own) and nodes[indexes.at(x, y)].covered_sides > 0.0 {
+        covered.add(own.letter)
+      }
+    }
+  }
+
+  // A room is all one part, so nothing in it is covered, and this recurses no further.
+  fullest: List<Grid<F64>?> = parallel.filled_by(letter_count, letter => {
+    if covered.has(letter) { inflate(room_for(letter, cells, layers), layers) } else { none }
+  })
+
+  var ceilings = List<F64>()
+  for y, row in cells.rows {
+    for x, cell in row {
+      if cell is some(own) { ceilings.push(fullest[own.letter]?.at(x, y) else 0.0) }
+    }
+  }
+
+  ceilings
+}
+
+// Draws just one part, over its own cells and those of the parts in front of it.
+fn room_for(letter: Letter, cells: Grid<Cell?>, layers: Layers) -> Grid<Cell?> {
+  Grid.filled_by(cells.width, cells.height, (x, y) => {
+    cell = cells.at(x, y) else return none
+    is_room = cell.letter == letter or layers.is_in_front(cell.letter, letter)
+    if is_room { Cell { ..cell, letter } } else { none }
+  })
+}
+
+// A seam between two parts in front is held only at its ends, so the longer it is, the higher it
+// would rise. This strengthens each covered node's anchor, where it has to, until the pull at the
+// ceiling is at least the pressure. Then no node can settle above its ceiling.
+fn hold_below(edit anchors: [F64], nodes: [Node], ceilings: [F64]) {
+  for i, node in nodes {
+    if node.covered_sides == 0.0 { continue }
+    pull_of_links = node.links.sum(link => ceilings[i] - ceilings[link])
+    anchors[i] = max(anchors[i], (pressure - pull_of_links) / ceilings[i])
+  }
 }
 
 // Balances the pressure against the pull on each node, by the conjugate gradient method. That

@@ -30,8 +30,13 @@ test "a stem keeps its full bulge where it goes behind another, and only there" 
 }
 
 test "a part that's covered all the way round is still held down" {
-  enclosed = parse("A: round\nB: round\nB in front of A\ngrid\nBBB\nBAB\nBBB")
-  expect is_near(bulges_of(enclosed).at(1, 1), 4.0, 0.001)
+  // In the smallest ring, it has only the room of a square of 3 by 3.
+  (reach, bulge) = each((1, 2.25), (2, 4.0), (20, 4.0))
+  text = typed("A: round\nB: round\nB in front of A", 2 * reach + 1, 2 * reach + 1, (x, y) => {
+    if x == reach and y == reach { "A" } else { "B" }
+  })
+
+  expect is_near(bulges_of(parse(text)).at(reach, reach), bulge, 0.001)
 }
 
 test "every drawn cell bulges, and away from overlaps the pull balances the pressure" (

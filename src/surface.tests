@@ -140,9 +140,11 @@ test "a crease doesn't dent the part beside it" {
   expect grooved.at(2, 0) == plain.at(2, 0) and grooved.at(1, 0) != plain.at(1, 0)
 }
 
-test "a body that shows between two wing cases is no taller than if it filled the beetle" {
+test "a body that shows between two wing cases is as tall as if it filled the beetle" {
   header = "B body: round\nW wing cases: round\nW in front of B"
   parted = parse(typed(header, 15, 46, (x, y) => if x == 7 or y >= 40 { "B" } else { "W" }))
   filled = parse(typed(header, 15, 46, (_, _) => "B"))
-  expect height_at(surface_of(parted), 7, 20) <= height_at(surface_of(filled), 7, 20)
+
+  // Smoothing takes 0.03 off the filled body's ridge, but the seam has no lower cells beside it.
+  expect is_near(height_at(surface_of(parted), 7, 20), height_at(surface_of(filled), 7, 20), 0.03)
 }
