@@ -148,3 +148,13 @@ test "a body that shows between two wing cases is as tall as if it filled the be
   // Smoothing takes 0.03 off the filled body's ridge, but the seam has no lower cells beside it.
   expect is_near(height_at(surface_of(parted), 7, 20), height_at(surface_of(filled), 7, 20), 0.03)
 }
+
+test "a stem's edge faces outward, even with more of its letter across a gap" {
+  // With a foot, the stem and the slab are one piece, and the gap is a slit.
+  foot = each(".", "A")
+  text =
+    typed("A: round", 44, 41, (x, y) => if x != 1 { "A" } else if y == 40 { foot } else { "." })
+  stem = surface_of(parse(text), 4)
+  expect normal_at(stem, 3, 82).x > 0.4
+  expect is_near(normal_at(stem, 3, 82).x, -normal_at(stem, 0, 82).x, 0.001)
+}
