@@ -158,3 +158,23 @@ test "a stem's edge faces outward, even with more of its letter across a gap" {
   expect normal_at(stem, 3, 82).x > 0.4
   expect is_near(normal_at(stem, 3, 82).x, -normal_at(stem, 0, 82).x, 0.001)
 }
+
+test "what's drawn across a gap doesn't change a surface" (doodle: Doodle, other: Doodle) {
+  drawing = parse(doodle.text())
+  (own, beside) = (drawing.cells, parse(other.text()).cells)
+  both = Grid.filled_by(own.width + 1 + beside.width, own.height, (x, y) => {
+    if own.has(x, y) { return own.at(x, y) }
+    beside_x = x - own.width - 1
+    if beside.has(beside_x, y) { beside.at(beside_x, y) } else { none }
+  })
+
+  alone = surface_of(drawing, 2)
+  together = surface_of(Drawing { ..drawing, cells: both }, 2)
+  for y in 0..alone.height {
+    for x in 0..alone.width {
+      if alone.at(x, y) is none { continue }
+      expect is_near(height_at(together, x, y), height_at(alone, x, y), 0.001)
+      expect normal_at(together, x, y).dot(normal_at(alone, x, y)) > 0.9999
+    }
+  }
+}
