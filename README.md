@@ -82,7 +82,8 @@ Only tested:
 - Reading the options, and a part's name, shape, color and puff.
 - That a mistake is refused with its line and column, and the wording of the other messages.
 - The shapes: how round, level and smooth they are, where creases fall, that they turn and mirror
-  with the drawing, that a part behind doesn't outgrow its room, and that the solver settles.
+  with the drawing, that a part behind doesn't outgrow its room, that nothing across a gap bends
+  them, and that the solver settles.
 - The normals: their direction, and that their slopes add up to the height map for each shape, at
   several puffs and scales.
 - The previews' colors, light and shadows. The shadows are compared with rays that are followed one

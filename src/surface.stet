@@ -54,6 +54,7 @@ fn Patch.around(
   for row in 0..5 {
     for column in 0..5 {
       (x, y) = (cell_x + column - 2, cell_y + row - 2)
+      if is_across_gap(cells, layers, own, cell_x, cell_y, x, y) { continue }
       match membrane.neighbor(cells, layers, own, x, y) {
         :joined => {
           patch.bulges[row][column] = bulges.at(x, y)
@@ -66,6 +67,26 @@ fn Patch.around(
   }
 
   patch
+}
+
+// Says whether the part's outline cuts (x, y) off from its own cell, which is at most two away. It
+// does if the membrane is pinned at every cell that touches both.
+fn is_across_gap(
+  cells: Grid<Cell?>,
+  layers: Layers,
+  own: Cell,
+  own_x: Int,
+  own_y: Int,
+  x: Int,
+  y: Int,
+) -> Bool {
+  for v in max(y, own_y) - 1..=min(y, own_y) + 1 {
+    for u in max(x, own_x) - 1..=min(x, own_x) + 1 {
+      if membrane.neighbor(cells, layers, own, u, v) != :pinned { return false }
+    }
+  }
+
+  true
 }
 
 // Returns the height and the normal of one of the middle cell's pixels.
