@@ -122,3 +122,10 @@ test "a circle of any length is named in full" with scenarios {
     expect run_command("in out") == CommandResult { exit_code: 1, stderr }
   })
 }
+
+test "an overlap that's typed into a part's name is refused, and not dropped" with scenarios {
+  with_drawing("A: flat\nB in front of A: flat 50%\ngrid\nAABB", () => {
+    stderr = "puff: in: line 2: an overlap needs a line of its own, with no colon\n"
+    expect run_command("in out") == CommandResult { exit_code: 1, stderr }
+  })
+}
