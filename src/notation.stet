@@ -44,9 +44,10 @@ pub spec fn mentions(words: [[u8]], letter: Letter) -> Bool {
   any word in words { is_word_for(word, letter) }
 }
 
-// One letter comes before the words "in front of", and the other after them. A comma is a space.
+// One letter comes before the words "in front of", and the other after them. A comma or a colon is
+// a space.
 pub spec fn puts_in_front(line: [u8], front: Letter, back: Letter) -> Bool {
-  words = line.replace(",", " ").word_list()
+  words = line.replace(",", " ").replace(":", " ").word_list()
   any at in 0..words.size - 2 {
     words[at] == "in"
       and words[at + 1] == "front"
@@ -56,10 +57,10 @@ pub spec fn puts_in_front(line: [u8], front: Letter, back: Letter) -> Bool {
   }
 }
 
-// A line with a colon declares a part, so neither that nor a comment can be an overlap.
+// Any line that says so counts, unless it's a comment.
 pub spec fn is_typed_in_front(text: Str, front: Letter, back: Letter) -> Bool {
   any line in heading(text) {
-    not line.trim().starts_with("#") and not line.has(':') and puts_in_front(line, front, back)
+    not line.trim().starts_with("#") and puts_in_front(line, front, back)
   }
 }
 

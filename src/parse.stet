@@ -135,9 +135,8 @@ fn parse_puff(word: Str) -> Puff? {
 fn parse_overlap_lines(statements: [Line], parts: Map<Letter, Part>) -> List<Overlap> {
   claim if succeeds {
     every front: Letter, back: Letter {
-      result.has(Overlap { front, back }) == any line in statements {
-        not line.text.has(':') and puts_in_front(line.text, front, back)
-      }
+      result.has(Overlap { front, back })
+        == any line in statements { puts_in_front(line.text, front, back) }
     }
   }
 
