@@ -35,8 +35,8 @@
 - If there are several circles, one is named.
 - Blank lines and indentation are ignored. Comments are whole lines that begin with `#`, and come
   before `grid`. A grid with no letters is refused.
-- A line with a colon declares a part, whatever else it says. So `B in front of A: flat` gives B the
-  name "in front of A", and isn't an overlap.
+- A line with a colon declares a part. If it also has "in front of" and then a capital letter as a
+  word, as in `B in front of A: flat`, it's refused, since that overlap would be lost in the name.
 - A part with no color is the color of clay.
 - The folder is made if it's missing, and its three pictures are replaced, unless one is the drawing
   itself. Each is saved whole, one after another, so a run that's stopped can leave old beside new.

@@ -14,6 +14,7 @@ pub type Problem =
   | no_shape
   | bad_setting(Text)
   | set_twice(Text)
+  | overlap_with_colon
   | undeclared(Letter)
   | bad_cell(Char)
   | ragged(width: Int, expected: Int)
@@ -28,6 +29,7 @@ pub fn Problem.message(self) -> Text {
     :no_shape => "expected round, flat or creased after the colon"
     :bad_setting(word) => "`{word}` is neither a solid color nor a puff from 1% to 1000%"
     :set_twice(word) => "`{word}` is this part's second color or second puff"
+    :overlap_with_colon => "an overlap needs a line of its own, with no colon"
     :undeclared(letter) => "part {capital(letter)} isn't declared"
     :bad_cell(char) => "expected a letter or a dot, but found `{char}`"
     :ragged(width, expected) => "this row is {width} wide, but the first is {expected} wide"
@@ -142,14 +144,13 @@ fn parse_overlap_lines(statements: [Line], parts: Map<Letter, Part>) -> List<Ove
 
   var overlaps = List<Overlap>()
   for line in statements {
-    if line.text.has(':') { continue }
     overlaps.append(parse_overlaps(line.text, parts) catch e { fail line.mistake(e) })
   }
 
   overlaps
 }
 
-// Reads a line such as "W H in front of L, A".
+// Reads a line such as "W H in front of L, A". A line that declares a part has no overlaps.
 fn parse_overlaps(line: Str, parts: Map<Letter, Part>) -> List<Overlap> {
   claim if succeeds {
     every front: Letter, back: Letter {
@@ -157,13 +158,25 @@ fn parse_overlaps(line: Str, parts: Map<Letter, Part>) -> List<Overlap> {
     }
   }
 
-  plain = line.replace(",", " ")
+  plain = line.replace(",", " ").replace(":", " ")
   words = plain.words().list()
+  if line.has(':') {
+    if ends_like_overlap(words) { fail Problem.overlap_with_colon }
+    return []
+  }
+
   at = find_in_front_of(words) else fail Problem.unknown_line
   fronts = parse_declared_letters(words[..at], parts)
   backs = parse_declared_letters(words[at + 3..], parts)
   prove every i in 0..words.size { i == at or words[i] != "in" }
   fronts.flat_map(front => backs.map(back => Overlap { front, back }))
+}
+
+// A part may be named "horn in front of the head", but "horn in front of H" was meant as an
+// overlap.
+fn ends_like_overlap(words: [Str]) -> Bool {
+  at = find_in_front_of(words) else return false
+  words[at + 3..].any(word => word.size == 1 and word[0] is 'A'..='Z')
 }
 
 // Returns where the words first say "in front of", with something on each side.

@@ -75,10 +75,21 @@ test "a line that's neither a part nor an overlap is refused" {
   expect parse("A: flat\n{line}\ngrid\nA") fails Mistake { line: 2, problem: :unknown_line, .. }
 }
 
-test "an overlap may be spaced in any way, and one in a comment or a name doesn't count" {
+test "an overlap may be spaced in any way, and one in a comment doesn't count" {
   line = each("A in front of B", "\tA,in  front\tof,B,", "A A in front of B B")
-  read = parse("A: flat\nB in front of A: flat\n  # B in front of A\n{line}\ngrid\nAB")
+  read = parse("A: flat\nB: flat\n  # B in front of A\n{line}\ngrid\nAB")
   expect read.overlaps == [Overlap { front: 0, back: 1 }]
+}
+
+test "a part's name may say what it's in front of, but not by that part's letter" {
+  read = parse("A: flat\nB horn in front of a head: flat\ngrid\nAB")
+  expect read.part(1).name == "horn in front of a head" and read.overlaps.is_empty()
+  title = each("B in front of A", "B horn in front of A head ", "B in front of the head,Z")
+  expect parse("A: flat\n{title}: flat\ngrid\nAB") fails Mistake {
+    line: 2,
+    problem: :overlap_with_colon,
+    ..,
+  }
 }
 
 test "damaged text is read or refused" (position: u16, new_byte: u8?) {
