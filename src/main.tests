@@ -80,6 +80,23 @@ test "a full disk is reported, and leaves the earlier pictures whole" with scena
   })
 }
 
+test "a disk that fills partway is reported, and leaves each picture old or new" with scenarios {
+  with_drawing(pebble, () => {
+    expect run_command("in fresh --scale 32").exit_code == 0
+    expect run_command("in out").exit_code == 0
+    earlier = read_file_bytes("out/preview.ppm")
+
+    // The two maps take 6 KB each, and the previews 61 KB.
+    scenarios.main_host().edit_disk(disk => { disk.free_bytes = 40_000 })
+    failed = run_command("in out --scale 32")
+    expect failed.exit_code == 3 and failed.stdout == "" and failed.stderr.contains("preview.ppm")
+    expect read_file_bytes("out/preview.ppm") == earlier
+    for name in picture_names[..2] {
+      expect read_file_bytes("out/{name}") == read_file_bytes("fresh/{name}")
+    }
+  })
+}
+
 test "a mistake is reported with its place" with scenarios {
   with_drawing("A: round\ngrid\nAB", () => {
     stderr = "puff: in: line 3, column 2: part B isn't declared\n"
