@@ -8,7 +8,15 @@
 - **Do parts that meet only at a corner share a border?** Here they do, which is the stricter
   reading.
 - **Is a file that isn't UTF-8 a drawing with a mistake in it?** Here it's an unreadable file, so it
-  exits with 2, and the message has no line or column.
+  exits with 2, and the message has no line or column. It could instead exit with 1 and give the line
+  of the first bad byte.
+- **Should the three pictures be replaced all together or not at all?** Here each is saved whole,
+  one after another. So a run that's stopped, or a disk that fills partway, can leave a new height
+  map beside an old preview. All or nothing would take a journal in the folder, or a new folder
+  for each run.
+- **Should a very large job be refused before it starts?** Here there's no limit. A grid of 128 by
+  128 at `--scale 32` takes 2 GB, so one of 512 by 512 would take about 30 GB, and could run out of
+  memory. A limit on the pixels would refuse that with a message, but also on a machine with room.
 
 ## Rules that must always hold
 1. My silhouette stays the same, pixel for pixel, in every picture.
@@ -39,4 +47,5 @@
   word, as in `B in front of A: flat`, it's refused, since that overlap would be lost in the name.
 - A part with no color is the color of clay.
 - The folder is made if it's missing, and its three pictures are replaced, unless one is the drawing
-  itself. Each is saved whole, one after another, so a run that's stopped can leave old beside new.
+  itself.
+- If the closing line can't be printed, the exit code isn't 0, though the pictures were saved.

@@ -57,7 +57,9 @@ picture can't be saved.
 Proved, from the text of the file to the bytes that are saved, at any scale, whenever the run
 finishes:
 - If a drawing is accepted, its grid and its overlaps are just those that were typed.
-  src/notation.stet says what the text means. That a sound drawing is accepted is only tested.
+  No line above the grid that puts one letter in front of another is passed over, unless it's a
+  comment. src/notation.stet says what the text means. That a sound drawing is accepted is only
+  tested.
 - The height map, the normal map and all nine previews have the typed silhouette, pixel for pixel.
 - In the height map, a part that's typed as in front is a lighter gray wherever it touches the part
   behind, even at a corner.
@@ -65,7 +67,8 @@ finishes:
   names each part of a real circle, in order, and no other. Reading a part's name, and printing the
   message, are only tested.
 - Each picture is saved under its own name, as a PPM file with its size and its pixels in order.
-  Once the options are accepted, the exit code is 0 only if all three were saved.
+  Joining that name to the folder is only tested. Once the options are accepted, the exit code is 0
+  only if all three were saved.
 - No file is written until the drawing has been read and its overlaps accepted.
 - No picture is saved to a path that was found to be the drawing itself, and each path is checked
   first. Another program could still move files between the check and the save.
@@ -88,7 +91,7 @@ Only tested:
   several puffs and scales.
 - The previews' colors, light and shadows. The shadows are compared with rays that are followed one
   by one, at several scales.
-- That a full disk leaves the earlier pictures whole.
+- That a full disk is reported, and leaves each picture whole, either the earlier one or the new.
 
 Checked as it runs: that indexes are in range, that heights are finite and not below the ground, and
 that each letter in use has a part.
