@@ -57,9 +57,8 @@ picture can't be saved.
 Proved, from the text of the file to the bytes that are saved, at any scale, whenever the run
 finishes:
 - If a drawing is accepted, its grid and its overlaps are just those that were typed.
-  No line above the grid that puts one letter in front of another is passed over, unless it's a
-  comment. src/notation.stet says what the text means. That a sound drawing is accepted is only
-  tested.
+  Outside comments, any "in front of" between two capitals that stand as words counts as one.
+  src/notation.stet says what the text means. That a sound drawing is accepted is only tested.
 - The height map, the normal map and all nine previews have the typed silhouette, pixel for pixel.
 - In the height map, a part that's typed as in front is a lighter gray wherever it touches the part
   behind, even at a corner.
