@@ -8,13 +8,14 @@ let a game light it. It's written in Stet.
     tmp/puff examples/grass.txt tmp/grass
 
 Each letter is one pixel, or with `--scale N` a square of N by N, with a smooth surface across them.
-The folder gets three PPM pictures. Each is pure black where nothing was drawn, and nowhere else.
+The folder gets four PPM pictures. Each is pure black where nothing was drawn, and nowhere else.
 
 | File | What it holds |
 |-|-|
 | height.ppm | Heights as grays, from 1 at the ground up to 255. The command prints how many pixels of height one gray stands for. |
 | normal.ppm | The way that the surface faces: red is right, green is up and blue is toward the viewer, as in OpenGL. Each is 128 + 127 × that part of the unit normal. |
 | preview.ppm | Nine panels, with shadows. Each is lit from its own side of the sheet, and the middle one from the front. |
+| color.ppm | The sprite for a game to light: each letter's exact color, unlit, except that pure black is saved as 1, 1, 1. |
 
 It exits with 1 if the drawing is refused, 2 for a wrong option or an unreadable file, and 3 if a
 picture can't be saved.
@@ -40,8 +41,7 @@ picture can't be saved.
     ....LLWWwWWL....
 
 - **A part** has a capital letter, a name if you like, a colon and a shape. After that it may have a
-  color for the previews (a CSS name or `#rrggbb`), and a puff from 1% to 1000% that scales its
-  height.
+  color (a CSS name or `#rrggbb`), and a puff from 1% to 1000% that scales its height.
   - `round` swells like a balloon, so a disc becomes half a ball.
   - `flat` is a level plate with a narrow rounded rim.
   - `creased` is folded along its middle, like a blade of grass.
@@ -67,7 +67,7 @@ finishes:
   message, are only tested.
 - Each picture is saved under its own name, as a PPM file with its size and its pixels in order.
   Joining that name to the folder is only tested. Once the options are accepted, the exit code is 0
-  only if all three were saved.
+  only if all four were saved.
 - No file is written until the drawing has been read and its overlaps accepted.
 - No picture is saved to a path that was found to be the drawing itself, and each path is checked
   first. Another program could still move files between the check and the save.

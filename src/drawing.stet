@@ -28,6 +28,12 @@ pub fn Drawing.part(self, letter: Letter) -> read Part {
   @parts.get(letter) else panic("a drawing declares every letter that it uses")
 }
 
+// Returns a cell's color, or none if nothing is drawn there.
+pub fn Drawing.color_at(self, x: Int, y: Int) -> Color? {
+  cell = try @cells.at(x, y)
+  @part(cell.letter).color
+}
+
 // What messages call a part: its letter, and its name if it has one, as in "W (wings)".
 pub spec fn label_of(drawing: Drawing, letter: Letter) -> [u8] {
   initial = [u8('A' + letter)]

@@ -76,10 +76,11 @@ fn save(pictures: Maps, folder: Path, input: Path) {
         and contents == ppm.encode(pictures.normal))
       or (identical(path, path_in(folder, "preview.ppm"))
         and contents == ppm.encode(pictures.preview))
+      or (identical(path, path_in(folder, "color.ppm")) and contents == ppm.encode(pictures.color))
   }
 
   claim if succeeds {
-    every name in ["height.ppm", "normal.ppm", "preview.ppm"] {
+    every name in ["height.ppm", "normal.ppm", "preview.ppm", "color.ppm"] {
       any io.save(path, _, _) returned _ { identical(path, path_in(folder, name)) }
     }
   }
@@ -88,6 +89,7 @@ fn save(pictures: Maps, folder: Path, input: Path) {
     ("height.ppm", pictures.height),
     ("normal.ppm", pictures.normal),
     ("preview.ppm", pictures.preview),
+    ("color.ppm", pictures.color),
   ]
   for at, (name, _) in files {
     invariant every i in 0..at {

@@ -16,6 +16,7 @@ test "a drawing's maps are saved, at any scale" with scenarios {
     expect read_file_bytes("out/height.ppm") == concat(["P6\n2 1\n255\n", [242, 242, 242, 0, 0, 0]])
     expect read_file_bytes("out/normal.ppm") == concat(["P6\n2 1\n255\n", [128, 128, 255, 0, 0, 0]])
     expect read_file_bytes("out/preview.ppm")?.starts_with("P6\n14 11\n") == true
+    expect read_file_bytes("out/color.ppm") == concat(["P6\n2 1\n255\n", [200, 170, 140, 0, 0, 0]])
     enlarged = "6 by 3 pixels, with 0.00659 pixels of height to a gray\n"
     expect run_command("in out --scale 3") == CommandResult { stdout: enlarged }
     expect read_file_bytes("out/height.ppm")?.starts_with("P6\n6 3\n") == true
@@ -38,10 +39,10 @@ test "wrong options and files each have their exit code" with scenarios {
   })
 }
 
-const picture_names = ["height.ppm", "normal.ppm", "preview.ppm"]
+const picture_names = ["height.ppm", "normal.ppm", "preview.ppm", "color.ppm"]
 
 test "the drawing is never overwritten, and nothing is saved beside it" with scenarios {
-  name = picture_names[each(0..3)]
+  name = picture_names[each(0..4)]
   with_drawing(pebble, () => {
     write_file("art/{name}", pebble)
     stderr = "puff: saving {name} would overwrite the drawing\n"
@@ -84,13 +85,13 @@ test "a disk that fills partway is reported, and leaves each picture old or new"
   with_drawing(pebble, () => {
     expect run_command("in fresh --scale 32").exit_code == 0
     expect run_command("in out").exit_code == 0
-    earlier = read_file_bytes("out/preview.ppm")
+    earlier = picture_names[2..].map(name => read_file_bytes("out/{name}"))
 
     // The two maps take 6 KB each, and the previews 61 KB.
     scenarios.main_host().edit_disk(disk => { disk.free_bytes = 40_000 })
     failed = run_command("in out --scale 32")
     expect failed.exit_code == 3 and failed.stdout == "" and failed.stderr.contains("preview.ppm")
-    expect read_file_bytes("out/preview.ppm") == earlier
+    expect picture_names[2..].map(name => read_file_bytes("out/{name}")) == earlier
     for name in picture_names[..2] {
       expect read_file_bytes("out/{name}") == read_file_bytes("fresh/{name}")
     }

@@ -8,7 +8,13 @@ import ./preview { gutter }
 import ./relief { Relief }
 import ./surface { Scale }
 
-pub data Maps { height: Picture, normal: Picture, preview: Picture, pixels_per_gray: F64 }
+pub data Maps {
+  height: Picture,
+  normal: Picture,
+  preview: Picture,
+  color: Picture,
+  pixels_per_gray: F64,
+}
 
 spec fn letter_at(drawing: Drawing, scale: Scale, x: Int, y: Int) -> Letter? {
   if drawing.cells.has(x / scale, y / scale) {
@@ -61,6 +67,7 @@ pub spec fn is_faithful(pictures: Maps, drawing: Drawing, scale: Scale) -> Bool 
   has_silhouette(pictures.height, drawing, scale)
     and has_silhouette(pictures.normal, drawing, scale)
     and has_nine_silhouettes(pictures.preview, drawing, scale)
+    and has_silhouette(pictures.color, drawing, scale)
     and every each in drawing.overlaps {
       is_lighter_along_border(pictures.height, drawing, scale, each.front, each.back)
     }
@@ -96,6 +103,7 @@ pub fn make(drawing: Drawing, scale: Scale) -> Maps {
     height: height_map(relief),
     normal: normal_map(relief),
     preview: preview.sheet(drawing, relief, scale),
+    color: color_map(drawing, scale),
     pixels_per_gray: relief.cells_per_gray() * F64(scale),
   }
 }
@@ -133,4 +141,13 @@ fn normal_map(relief: Relief) -> Picture {
 // Maps -1 to 1 and 1 to 255. That puts 0 in the middle of 128, so level ground doesn't flicker.
 fn channel(component: F32, least: u8) -> u8 {
   u8((128.0 + 127.0 * F64(component)).round().to_int_clamped(least, 255))
+}
+
+// The unlit colors. Black is kept for the background, so a black letter gets the next gray up.
+fn color_map(drawing: Drawing, scale: Scale) -> Picture {
+  Grid.filled_by(drawing.cells.width * scale, drawing.cells.height * scale, (x, y) => {
+    color = drawing.color_at(x / scale, y / scale) else return black
+    rgb = [color.red(), color.green(), color.blue()]
+    if rgb == black { [1, 1, 1] } else { rgb }
+  })
 }

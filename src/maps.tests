@@ -150,3 +150,14 @@ test "each normal has a length of 1" (doodle: Doodle, scale: SmallScale) {
     }
   }
 }
+
+test "the color map has each letter's exact color, and only the background is black" {
+  text = "A: round #c03020\nB: flat black\nC: creased #000100\nA in front of B\ngrid\nAa.\nBCA"
+  expected: [[ppm.Rgb; 3]; 2] = [
+    [[192, 48, 32], [192, 48, 32], [0, 0, 0]],
+    [[1, 1, 1], [0, 1, 0], [192, 48, 32]],
+  ]
+  scale: Scale = each(1, 3)
+  expect make(parse(text), scale).color.rows
+    == Grid.filled_by(3 * scale, 2 * scale, (x, y) => expected[y / scale][x / scale]).rows
+}

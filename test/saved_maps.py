@@ -43,6 +43,7 @@ def check(drawing, scale):
     heights = read_ppm("maps/height.ppm")
     assert silhouette(heights, BLACK) == typed
     assert silhouette(read_ppm("maps/normal.ppm"), BLACK) == typed
+    assert silhouette(read_ppm("maps/color.ppm"), BLACK) == typed
     sheet = silhouette(read_ppm("maps/preview.ppm"), BLACK)
     for panel in range(9):
         left, top = panel % 3 * (width + GUTTER), panel // 3 * (height + GUTTER)
