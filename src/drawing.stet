@@ -1,10 +1,11 @@
 // A drawing, as the artist typed it.
 import colors { Color }
 import ./grid { Grid }
+import ./markings { Markings }
 
 pub const letter_count = 26
 
-// A part's letter, where A is 0.
+// A part's or a marking's letter, where A is 0.
 pub type Letter = Int where 0 <= it < letter_count
 
 pub fn capital(letter: Letter) -> Char { Char(u8('A' + letter)) }
@@ -21,17 +22,37 @@ pub data Overlap { front: Letter, back: Letter }
 
 pub data Cell { letter: Letter, is_crease: Bool }
 
-// `parts` has every letter that `overlaps` and `cells` use.
-pub data Drawing { parts: Map<Letter, Part>, overlaps: List<Overlap>, cells: Grid<Cell?> }
+// `parts` has every letter that `overlaps` uses. Each cell or host is a part or a marking.
+pub data Drawing {
+  parts: Map<Letter, Part>,
+  markings: Markings,
+  overlaps: List<Overlap>,
+  cells: Grid<Cell?>,
+}
 
 pub fn Drawing.part(self, letter: Letter) -> read Part {
   @parts.get(letter) else panic("a drawing declares every letter that it uses")
 }
 
+// The part that a cell belongs to, or none if nothing is drawn there.
+pub spec fn part_at(drawing: Drawing, x: Int, y: Int) -> Letter? {
+  cell = try drawing.cells.at(x, y)
+  drawing.markings.coats[cell.letter].part
+}
+
+// Returns the grid with every cell in its part's letter.
+pub fn Drawing.cells_by_part(self) -> Grid<Cell?> {
+  Grid.filled_by(@cells.width, @cells.height, (x, y) => {
+    cell = try @cells.at(x, y)
+    Cell { ..cell, letter: @markings.coats[cell.letter].part }
+  })
+}
+
 // Returns a cell's color, or none if nothing is drawn there.
 pub fn Drawing.color_at(self, x: Int, y: Int) -> Color? {
   cell = try @cells.at(x, y)
-  @part(cell.letter).color
+  coat = @markings.coats[cell.letter]
+  coat.color else @part(coat.part).color
 }
 
 // What messages call a part: its letter, and its name if it has one, as in "W (wings)".
@@ -44,6 +65,9 @@ pub spec fn label_of(drawing: Drawing, letter: Letter) -> [u8] {
 pub fn Drawing.label(self, letter: Letter) -> Text {
   claim result == label_of(self, letter)
 
-  name = @part(letter).name
+  named_letter(letter, @part(letter).name)
+}
+
+pub fn named_letter(letter: Letter, name: Str) -> Text {
   if name.is_empty() { "{capital(letter)}" } else { "{capital(letter)} ({name})" }
 }

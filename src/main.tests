@@ -147,3 +147,34 @@ test "an overlap that's typed into a part's name is refused, and not dropped" wi
     expect run_command("in out") == CommandResult { exit_code: 1, stderr }
   })
 }
+
+const ladybird_heading = """
+  D dots: painted on S white
+  S spots: painted on W black
+  W wings: round crimson
+  H head: round
+  W in front of H
+  """
+
+const ladybird_grid = """
+  ...HHH...
+  ..WWwWW..
+  .WSSwSSW.
+  SWSDwDSWS
+  SWWWsWWWS
+  .WWSsSWW.
+  ..WWwWW..
+  """
+
+test "painted spots change the colors, and nothing else" with scenarios {
+  with_drawing("{ladybird_heading}\ngrid\n{ladybird_grid}", () => {
+    plain = ladybird_grid.replace("D", "W").replace("S", "W").replace("s", "w")
+    write_file("plain", "W: round crimson\nH: round\nW in front of H\ngrid\n{plain}")
+    stdout = "36 by 28 pixels, with 0.05859 pixels of height to a gray\n"
+    expect run_command("in out --scale 4") == CommandResult { stdout }
+    expect run_command("plain bare --scale 4") == CommandResult { stdout }
+    same =
+      picture_names.filter(name => read_file_bytes("out/{name}") == read_file_bytes("bare/{name}"))
+    expect same == ["height.ppm", "normal.ppm"]
+  })
+}

@@ -1,5 +1,5 @@
 // Makes a drawing's pictures. The claims here tie the finished pictures to the drawing.
-import ./drawing { Drawing, Letter }
+import ./drawing { Drawing, Letter, part_at }
 import ./grid { Grid }
 import ./layers { Circle, arrange, chain_carries_through, is_chain, has_no_repeats, is_circle }
 import ./lift { touch }
@@ -18,7 +18,7 @@ pub data Maps {
 
 spec fn letter_at(drawing: Drawing, scale: Scale, x: Int, y: Int) -> Letter? {
   if drawing.cells.has(x / scale, y / scale) {
-    drawing.cells.at(x / scale, y / scale)?.letter
+    part_at(drawing, x / scale, y / scale)
   } else {
     none
   }

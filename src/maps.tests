@@ -161,3 +161,9 @@ test "the color map has each letter's exact color, and only the background is bl
   expect make(parse(text), scale).color.rows
     == Grid.filled_by(3 * scale, 2 * scale, (x, y) => expected[y / scale][x / scale]).rows
 }
+
+test "a marking has its own color, or else its host's" {
+  header = "A: flat red\nB: painted on A\nC: painted on B black\nD: painted on C"
+  expect make(parse("{header}\ngrid\nABcD"), 1).color.rows
+    == [[[255, 0, 0], [255, 0, 0], [1, 1, 1], [1, 1, 1]]]
+}

@@ -1,7 +1,8 @@
 // Reads a drawing's text. README.md describes the format.
 import colors { Color }
-import ./drawing { Cell, Drawing, Letter, Overlap, Part, Puff, Shape, capital }
+import ./drawing { Cell, Drawing, Letter, Overlap, Part, Puff, Shape, capital, named_letter }
 import ./grid { Grid }
+import ./markings { Marking, Markings }
 import ./notation {
   filled_lines, heading, has_typed_overlaps, is_word_for, mentions, puts_in_front, grid_line,
   has_typed_cells, is_typed_as, is_typed_row,
@@ -14,6 +15,12 @@ pub type Problem =
   | no_shape
   | bad_setting(Text)
   | set_twice(Text)
+  | no_host
+  | several_hosts
+  | undeclared_host(Letter)
+  | puffed_paint
+  | host_circle(labels: List<Text>)
+  | marking_in_overlap(marking: Text, part: Text)
   | overlap_with_colon
   | undeclared(Letter)
   | bad_cell(Char)
@@ -26,9 +33,16 @@ pub fn Problem.message(self) -> Text {
     :unknown_line => "expected a part (`W wings: round`), an overlap (`W in front of L`) or `grid`"
     :not_a_capital(word) => "expected a part's letter, from A to Z, but found `{word}`"
     :declared_twice(letter) => "part {capital(letter)} is declared twice"
-    :no_shape => "expected round, flat or creased after the colon"
+    :no_shape => "expected round, flat or creased after the colon, or painted, raised or sunken"
     :bad_setting(word) => "`{word}` is neither a solid color nor a puff from 1% to 1000%"
     :set_twice(word) => "`{word}` is this part's second color or second puff"
+    :no_host => "expected `on` and then the host's capital letter, as in `painted on W`"
+    :several_hosts => "a marking has just one host, which comes right after `on`"
+    :undeclared_host(letter) => "host {capital(letter)} isn't declared"
+    :puffed_paint => "a painted marking has no height, so it can't have a percentage"
+    :host_circle(labels) =>
+      "the markings go round in a circle: {labels.join(" on ")} on {labels[0]}"
+    :marking_in_overlap(marking, part) => "{marking} is a marking, so use its part {part} instead"
     :overlap_with_colon => "an overlap needs a line of its own, with no colon"
     :undeclared(letter) => "part {capital(letter)} isn't declared"
     :bad_cell(char) => "expected a letter or a dot, but found `{char}`"
@@ -60,23 +74,16 @@ pub fn parse(text: Str) -> Drawing {
   prove grid_line(text) == grid_at
   statements = lines[..grid_at].filter(line => not line.text.trim().starts_with("#"))
 
-  // The parts are read first, so that an overlap may come before the parts that it names.
-  var parts = Map<Letter, Part>()
-  for line in statements {
-    (title, some(settings)) = line.text.cut(':') else continue
-    (letter, part) = parse_part(title, settings) catch e { fail line.mistake(e) }
-    if parts.has(letter) { fail line.mistake(:declared_twice(letter)) }
-    parts[letter] = part
-  }
-
-  overlaps = parse_overlap_lines(statements, parts)
+  // The letters are read first, so that an overlap may come before the parts that it names.
+  legend = parse_legend(statements)
+  overlaps = parse_overlap_lines(statements, legend)
   prove heading(text) == lines[..grid_at].map(line => line.text)
-  cells = parse_grid(lines[grid_at + 1..], parts)
+  cells = parse_grid(lines[grid_at + 1..], legend)
   if cells.rows.all(row => row.all(cell => cell is none)) {
     fail lines[grid_at].mistake(:nothing_drawn)
   }
 
-  Drawing { parts, overlaps, cells }
+  Drawing { parts: legend.parts, markings: legend.markings, overlaps, cells }
 }
 
 // Returns the lines that aren't blank.
@@ -101,18 +108,77 @@ fn parse_letter(word: Str) -> Letter {
   fail Problem.not_a_capital(word)
 }
 
-// Reads the two sides of a line such as "W wing cases: round crimson 80%".
-fn parse_part(title: Str, settings: Str) -> (Letter, Part) {
+// All the letters that a drawing declares.
+data Legend { parts: Map<Letter, Part>, markings: Markings }
+
+fn Legend.has(self, letter: Letter) -> Bool { @parts.has(letter) or @markings.declared.has(letter) }
+
+type Declaration = part(Part) | marking(Marking)
+
+fn parse_legend(statements: [Line]) -> Legend {
+  var parts = Map<Letter, Part>(), markings = Map<Letter, Marking>(), lines = Map<Letter, Int>()
+  for line in statements {
+    (title, some(settings)) = line.text.cut(':') else continue
+    (letter, declaration) = parse_declaration(title, settings) catch e { fail line.mistake(e) }
+    if lines.has(letter) { fail line.mistake(:declared_twice(letter)) }
+    lines[letter] = line.number
+    match declaration {
+      :part(part) => parts[letter] = part
+      :marking(marking) => markings[letter] = marking
+    }
+  }
+
+  Legend { parts, markings: follow_hosts(markings, lines) }
+}
+
+// `lines` has the line number of each letter's declaration.
+fn follow_hosts(markings: Map<Letter, Marking>, lines: Map<Letter, Int>) -> Markings {
+  for letter, marking in markings {
+    if not lines.has(marking.host) {
+      fail Mistake { line: lines[letter], problem: :undeclared_host(marking.host) }
+    }
+  }
+
+  Markings.new(markings) catch circle {
+    labels = circle.letters.map(letter => named_letter(letter, markings[letter].name))
+    fail Mistake { line: lines[circle.letters[0]], problem: :host_circle(labels) }
+  }
+}
+
+// Reads the two sides of a line such as "W wings: round crimson 80%" or "S spots: painted on W".
+fn parse_declaration(title: Str, settings: Str) -> (Letter, Declaration) {
   title_words = title.words().list()
   [initial, ..] = title_words else fail Problem.unknown_line
   letter = parse_letter(initial)
+  name = title_words[1..].join(" ")
 
   words = settings.words().list()
   [first, ..] = words else fail Problem.no_shape
-  shape = Shape.from_name(first) else fail Problem.no_shape
+  if first == "painted" { return (letter, :marking(parse_marking(name, words[1..]))) }
 
+  shape = Shape.from_name(first) else fail Problem.no_shape
+  (color, puff) = parse_settings(words[1..])
+  clay = colors.rgb(200, 170, 140)
+  (letter, :part(Part { name, shape, color: color else clay, puff: puff else 100 }))
+}
+
+// Reads words such as "on W black".
+fn parse_marking(name: Str, words: [Str]) -> Marking {
+  ["on", host, ..] = words else fail Problem.no_host
+  if words[2..].any(is_capital) { fail Problem.several_hosts }
+  if not is_capital(host) { fail Problem.no_host }
+
+  (color, puff) = parse_settings(words[2..])
+  if puff is not none { fail Problem.puffed_paint }
+  Marking { name, host: parse_letter(host), color }
+}
+
+fn is_capital(word: Str) -> Bool { word.size == 1 and word[0] is 'A'..='Z' }
+
+// Reads a color and a percentage, in either order. Either may be left out.
+fn parse_settings(words: [Str]) -> (Color?, Puff?) {
   var color: Color? = none, puff: Puff? = none
-  for word in words[1..] {
+  for word in words {
     if parse_puff(word) is some(percent) {
       if puff is not none { fail Problem.set_twice(word) }
       puff = percent
@@ -124,9 +190,7 @@ fn parse_part(title: Str, settings: Str) -> (Letter, Part) {
     }
   }
 
-  clay = colors.rgb(200, 170, 140)
-  name = title_words[1..].join(" ")
-  (letter, Part { name, shape, color: color else clay, puff: puff else 100 })
+  (color, puff)
 }
 
 fn parse_puff(word: Str) -> Puff? {
@@ -134,7 +198,7 @@ fn parse_puff(word: Str) -> Puff? {
   Puff.of(try digits.parse_digits(10))
 }
 
-fn parse_overlap_lines(statements: [Line], parts: Map<Letter, Part>) -> List<Overlap> {
+fn parse_overlap_lines(statements: [Line], legend: Legend) -> List<Overlap> {
   claim if succeeds {
     every front: Letter, back: Letter {
       result.has(Overlap { front, back })
@@ -144,14 +208,14 @@ fn parse_overlap_lines(statements: [Line], parts: Map<Letter, Part>) -> List<Ove
 
   var overlaps = List<Overlap>()
   for line in statements {
-    overlaps.append(parse_overlaps(line.text, parts) catch e { fail line.mistake(e) })
+    overlaps.append(parse_overlaps(line.text, legend) catch e { fail line.mistake(e) })
   }
 
   overlaps
 }
 
 // Reads a line such as "W H in front of L, A". A line that declares a part has no overlaps.
-fn parse_overlaps(line: Str, parts: Map<Letter, Part>) -> List<Overlap> {
+fn parse_overlaps(line: Str, legend: Legend) -> List<Overlap> {
   claim if succeeds {
     every front: Letter, back: Letter {
       result.has(Overlap { front, back }) == puts_in_front(line, front, back)
@@ -166,8 +230,8 @@ fn parse_overlaps(line: Str, parts: Map<Letter, Part>) -> List<Overlap> {
   }
 
   at = find_in_front_of(words) else fail Problem.unknown_line
-  fronts = parse_declared_letters(words[..at], parts)
-  backs = parse_declared_letters(words[at + 3..], parts)
+  fronts = parse_declared_letters(words[..at], legend)
+  backs = parse_declared_letters(words[at + 3..], legend)
   prove every i in 0..words.size { i == at or words[i] != "in" }
   fronts.flat_map(front => backs.map(back => Overlap { front, back }))
 }
@@ -176,7 +240,7 @@ fn parse_overlaps(line: Str, parts: Map<Letter, Part>) -> List<Overlap> {
 // overlap.
 fn ends_like_overlap(words: [Str]) -> Bool {
   at = find_in_front_of(words) else return false
-  words[at + 3..].any(word => word.size == 1 and word[0] is 'A'..='Z')
+  words[at + 3..].any(is_capital)
 }
 
 // Returns where the words first say "in front of", with something on each side.
@@ -188,7 +252,7 @@ fn find_in_front_of(words: [Str]) -> Int? {
   none
 }
 
-fn parse_declared_letters(words: [Str], parts: Map<Letter, Part>) -> List<Letter> {
+fn parse_declared_letters(words: [Str], legend: Legend) -> List<Letter> {
   claim if succeeds {
     every letter: Letter { result.has(letter) == mentions(words, letter) }
   }
@@ -200,14 +264,20 @@ fn parse_declared_letters(words: [Str], parts: Map<Letter, Part>) -> List<Letter
   var letters = List<Letter>()
   for word in words {
     letter = parse_letter(word)
-    if not parts.has(letter) { fail Problem.undeclared(letter) }
+    if legend.markings.declared.get(letter) is some(marking) {
+      part = legend.markings.coats[letter].part
+      part_label = named_letter(part, legend.parts[part].name)
+      fail Problem.marking_in_overlap(named_letter(letter, marking.name), part_label)
+    }
+
+    if not legend.parts.has(letter) { fail Problem.undeclared(letter) }
     letters.push_unique(letter)
   }
 
   letters
 }
 
-fn parse_grid(lines: [Line], parts: Map<Letter, Part>) -> Grid<Cell?> {
+fn parse_grid(lines: [Line], legend: Legend) -> Grid<Cell?> {
   claim if succeeds {
     result.height == lines.size
       and every y in 0..lines.size { is_typed_row(result.rows[y], lines[y].text.trim()) }
@@ -215,7 +285,7 @@ fn parse_grid(lines: [Line], parts: Map<Letter, Part>) -> Grid<Cell?> {
 
   var rows = List<List<Cell?>>()
   for line in lines {
-    row = parse_row(line, parts)
+    row = parse_row(line, legend)
     if rows.first() is some(first) and row.size != first.size {
       fail line.mistake(:ragged(row.size, first.size))
     }
@@ -227,7 +297,7 @@ fn parse_grid(lines: [Line], parts: Map<Letter, Part>) -> Grid<Cell?> {
   Grid.of_rows(width, rows)
 }
 
-fn parse_row(line: Line, parts: Map<Letter, Part>) -> List<Cell?> {
+fn parse_row(line: Line, legend: Legend) -> List<Cell?> {
   claim if succeeds { is_typed_row(result, line.text.trim()) }
 
   indent = line.text.size - line.text.trim_start().size
@@ -236,7 +306,7 @@ fn parse_row(line: Line, parts: Map<Letter, Part>) -> List<Cell?> {
   for char in inks.chars {
     invariant row.size <= inks.size and _rest == inks.bytes[row.size..]
 
-    cell = parse_cell(char, parts) catch problem {
+    cell = parse_cell(char, legend) catch problem {
       fail Mistake { line: line.number, column: indent + row.size + 1, problem }
     }
 
@@ -246,11 +316,11 @@ fn parse_row(line: Line, parts: Map<Letter, Part>) -> List<Cell?> {
   row
 }
 
-fn parse_cell(char: Char, parts: Map<Letter, Part>) -> Cell? {
+fn parse_cell(char: Char, legend: Legend) -> Cell? {
   claim if succeeds { Int(char) < 128 and is_typed_as(result, u8(Int(char))) }
 
   if char == '.' { return none }
   letter = Letter.of(Int(char.lower_ascii()) - 'a') else fail Problem.bad_cell(char)
-  if not parts.has(letter) { fail Problem.undeclared(letter) }
+  if not legend.has(letter) { fail Problem.undeclared(letter) }
   Cell { letter, is_crease: char != capital(letter) }
 }

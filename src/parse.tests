@@ -45,8 +45,8 @@ test complaint {
   "a: round\ngrid"                 => "line 1: expected a part's letter, from A to Z, but found `a`"
   "AB: round\ngrid"                => "line 1: expected a part's letter, from A to Z, but found `AB`"
   "A: round\n\nA: flat\ngrid"      => "line 3: part A is declared twice"
-  "A:\ngrid"                       => "line 1: expected round, flat or creased after the colon"
-  "A: bumpy\ngrid"                 => "line 1: expected round, flat or creased after the colon"
+  "A:\ngrid"                       => "line 1: expected round, flat or creased after the colon, or painted, raised or sunken"
+  "A: bumpy\ngrid"                 => "line 1: expected round, flat or creased after the colon, or painted, raised or sunken"
   "A: flat 0%\ngrid"               => "line 1: `0%` is neither a solid color nor a puff from 1% to 1000%"
   "A: flat 1001%\ngrid"            => "line 1: `1001%` is neither a solid color nor a puff from 1% to 1000%"
   "A: flat #0008\ngrid"            => "line 1: `#0008` is neither a solid color nor a puff from 1% to 1000%"
@@ -61,6 +61,42 @@ test complaint {
   "A: flat\ngrid\nA\nA\n\nAA"      => "line 6: this row is 2 wide, but the first is 1 wide"
   "\n#\nA: flat\n\ngrid\n."        => "line 5: the grid has no letters in it"
   "A: flat 1000%\ngrid\na"         => "accepted"
+}
+
+// These lines start at line 2.
+fn marking_complaint(lines: Str) -> Text { complaint("W wings: round\n{lines}\ngrid\nW") }
+
+test marking_complaint {
+  "S: painted on X"                  => "line 2: host X isn't declared"
+  "D: painted on S\nS: painted on X" => "line 3: host X isn't declared"
+  "S: painted on"                    => "line 2: expected `on` and then the host's capital letter, as in `painted on W`"
+  "S: painted on W W"                => "line 2: a marking has just one host, which comes right after `on`"
+  "S: painted on W 100%"             => "line 2: a painted marking has no height, so it can't have a percentage"
+  "S: painted on W red tan"          => "line 2: `tan` is this part's second color or second puff"
+  "W: painted on W"                  => "line 2: part W is declared twice"
+  "S: painted on W\nS: flat"         => "line 3: part S is declared twice"
+  "S spot: painted on S"             => "line 2: the markings go round in a circle: S (spot) on S (spot)"
+  "B: painted on A\nA: painted on B" => "line 2: the markings go round in a circle: B on A on B"
+  "W in front of S\nS: painted on W" => "line 2: S is a marking, so use its part W (wings) instead"
+  "D: painted on S\nS: painted on W" => "accepted"
+}
+
+test "a marking needs a host" {
+  settings = each("painted", "painted W", "painted on black", "painted on w", "painted on WL")
+  expect parse("W: flat\nL: flat\nS: {settings}\ngrid\nW") fails Mistake {
+    line: 3,
+    problem: :no_host,
+    ..,
+  }
+}
+
+test "a marking has only one host" {
+  hosts = each("W L", "W, L", "W and L", "W red on L")
+  expect parse("W: flat\nL: flat\nS: painted on {hosts}\ngrid\nW") fails Mistake {
+    line: 3,
+    problem: :several_hosts,
+    ..,
+  }
 }
 
 test "a line that's neither a part nor an overlap is refused" {

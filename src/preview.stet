@@ -30,7 +30,9 @@ pub fn sheet(drawing: Drawing, relief: Relief, scale: Scale) -> Picture {
     texel = texel_on_sheet(texels, x, y) else return black
     panel = 3 * (y / down) + x / across
     depth = shadows[panel].at(x % across, y % down) - cells_high(relief, texel)
-    shade(drawing.part(texel.letter).color, texel.normal.to_f64(), lights[panel], F64(depth))
+    color = drawing.color_at(x % across / scale, y % down / scale)
+      else panic("the relief has the drawing's silhouette")
+    shade(color, texel.normal.to_f64(), lights[panel], F64(depth))
   })
 }
 

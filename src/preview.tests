@@ -94,7 +94,8 @@ test "each pixel of each panel is shaded as a ray to its light says" (
       for x, pixel in row {
         texel = pixel else continue
         depth = depth_by_ray(relief, scale, light, x, y)
-        red = shade(drawing.part(texel.letter).color, texel.normal.to_f64(), light, depth)[0]
+        color = drawing.color_at(x / scale, y / scale) else panic("the pixel is drawn")
+        red = shade(color, texel.normal.to_f64(), light, depth)[0]
 
         // The sweep adds in single precision, which can round a channel the other way.
         expect (brightness(picture, light, x, y) - red).abs() <= 1
@@ -125,5 +126,17 @@ test "a ball's glint is on the side of the light" {
     near = brightness(picture, light, 8 + 3 * light.x, 8 + 3 * light.y)
     far = brightness(picture, light, 8 - 3 * light.x, 8 - 3 * light.y)
     expect near > far + 50
+  }
+}
+
+test "a painted cell is lit just as its part would be in that color" {
+  spotted = sheet_of(parse("A: round red\nS: painted on A black\ngrid\nASA\nAAA"), 2)
+  red = sheet_of(parse("A: round red\ngrid\nAAA\nAAA"), 2)
+  dark = sheet_of(parse("A: round black\ngrid\nAAA\nAAA"), 2)
+  for y in 0..spotted.height {
+    for x in 0..spotted.width {
+      is_spot = x % (6 + gutter) / 2 == 1 and y % (4 + gutter) / 2 == 0
+      expect spotted.at(x, y) == if is_spot { dark.at(x, y) } else { red.at(x, y) }
+    }
   }
 }

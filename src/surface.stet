@@ -1,7 +1,7 @@
 // Turns the membrane's bulge at each cell into a smooth surface, and samples that at each pixel.
 // Distances and heights here are in cells, unless a name says otherwise.
 import vectors { Vec3, vec3 }
-import ./drawing { Cell, Drawing, Letter, Part }
+import ./drawing { Cell, Drawing, Letter, Part, part_at }
 import ./grid { Grid }
 import ./layers { Layers }
 import ./membrane
@@ -12,17 +12,18 @@ pub type Scale = Int where 1 <= it <= 32
 // Sampled heights are whole numbers of these units, so that they can be put in order exactly.
 pub const units_per_cell = 4096
 
-// One drawn pixel. The normal's x points right, its y up the picture, and its z at the viewer.
+// One drawn pixel, with the letter of the part that it belongs to. The normal's x points right, its
+// y up the picture, and its z at the viewer.
 pub data Texel { letter: Letter, height: Size, normal: Vec3<F32> }
 
 pub fn sample(drawing: Drawing, layers: Layers, scale: Scale) -> Grid<Texel?> {
   claim result.width == drawing.cells.width * scale
   claim result.height == drawing.cells.height * scale
   claim every y in 0..result.height, x in 0..result.width {
-    result.at(x, y)?.letter == drawing.cells.at(x / scale, y / scale)?.letter
+    result.at(x, y)?.letter == part_at(drawing, x / scale, y / scale)
   }
 
-  cells = drawing.cells
+  cells = drawing.cells_by_part()
   bulges = membrane.inflate(cells, layers)
   Grid.filled_by(cells.width * scale, cells.height * scale, (x, y) => {
     own = try cells.at(x / scale, y / scale)
