@@ -1,6 +1,7 @@
 // These tests run the real main on a simulated machine.
 import server/scenarios { CommandResult, read_file, read_file_bytes, run_command, write_file }
 import ./drawing { capital }
+import ./samples { typed }
 
 // Runs a test's commands on a machine that has this drawing in the file "in".
 fn with_drawing(text: Str, scene: fn()) {
@@ -176,5 +177,50 @@ test "painted spots change the colors, and nothing else" with scenarios {
     same =
       picture_names.filter(name => read_file_bytes("out/{name}") == read_file_bytes("bare/{name}"))
     expect same == ["height.ppm", "normal.ppm"]
+  })
+}
+
+// A square of rings, whose letters are given from the middle outward.
+fn rings(header: Str, letters: Str) -> Text {
+  middle = letters.size - 1
+  typed(header, 2 * middle + 1, 2 * middle + 1, (x, y) => {
+    "{Char(letters[max((x - middle).abs(), (y - middle).abs())])}"
+  })
+}
+
+test "raised and sunken markings count toward the height of a gray" with scenarios {
+  boss = "P plate: flat 300%\nB boss: raised on P"
+  knob =
+    "P plate: flat\nB boss: raised on P 200% gold\nK knob: raised on B\nT tip: painted on K red"
+  dish = "P plate: flat\nD dish: sunken on P 1000%\nN pin: raised on D gray 400%"
+  (text, scale, size, gray) = each(
+    (rings(boss, "BBBPPPP"), 1, 13, "0.01392"),
+    (rings(knob, "TTKBBPPPP"), 2, 34, "0.02002"),
+    (rings(dish, "NNNDDDPPP"), 1, 17, "0.01001"),
+  )
+  with_drawing(text, () => {
+    stdout = "{size} by {size} pixels, with {gray} pixels of height to a gray\n"
+    expect run_command("in out --scale {scale}") == CommandResult { stdout }
+  })
+}
+
+test "a mistake with a marking is refused with its line, and nothing is saved" with scenarios {
+  (text, message) = each(
+    (
+      "W wings: round\nS spots: painted on W black 50%\ngrid\nWSW",
+      "line 2: a painted marking has no height, so it can't have a percentage",
+    ),
+    (
+      "W wings: round\nL leaf: flat\nS spots: painted on W\nD dots: raised on S\nD in front of L\ngrid\nWSDL",
+      "line 5: D (dots) is a marking, so use its part W (wings) instead",
+    ),
+    (
+      "W: round\nC speck: painted on B\nA ring: painted on B\nB dot: raised on A\ngrid\nWW",
+      "line 3: the markings go round in a circle: A (ring) on B (dot) on A (ring)",
+    ),
+  )
+  with_drawing(text, () => {
+    expect run_command("in out") == CommandResult { exit_code: 1, stderr: "puff: in: {message}\n" }
+    expect picture_names.all(name => read_file_bytes("out/{name}") is none)
   })
 }

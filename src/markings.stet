@@ -1,14 +1,20 @@
 // Follows each marking's chain of hosts down to its part, or finds a circle that prevents it.
 import colors { Color }
-import ./drawing { Letter, Overlap, letter_count }
+import ./drawing { Letter, Overlap, Puff, letter_count }
 import ./layers { Circle, arrange }
 
-pub data Marking { name: Text, host: Letter, color: Color? }
+pub type Finish = painted | raised | sunken
+
+pub data Marking { name: Text, finish: Finish, host: Letter, color: Color?, puff: Puff }
+
+// What a marking that isn't paint does to its host's surface.
+pub type Bump = up(Puff) | down(Puff)
 
 // What a letter's whole chain of hosts comes to. A part's own letter has a chain of one.
 pub data Coat {
   part: Letter,
-  color: Color? = none,  // This is none if the part's own color shows.
+  color: Color? = none,    // This is none if the part's own color shows.
+  bumps: List<Bump> = [],  // From the one on the part to the one on top.
 }
 
 pub type Markings {
@@ -36,7 +42,13 @@ pub fn Markings.new(take declared: Map<Letter, Marking>) -> Markings {
 
 // Returns the coat that results from laying a marking on this one.
 fn Coat.under(self, marking: Marking) -> Coat {
-  Coat { part: @part, color: marking.color else @color }
+  bumps = match marking.finish {
+    :painted => @bumps
+    :raised => @bumps + [:up(marking.puff)]
+    :sunken => @bumps + [:down(marking.puff)]
+  }
+
+  Coat { part: @part, color: marking.color else @color, bumps }
 }
 
 fn from_first_declared(circle: Circle, letters: [Letter]) -> HostCircle {

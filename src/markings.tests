@@ -1,11 +1,13 @@
 import ./drawing { capital }
 
+fn paint(host: Letter, color: Color? = none) -> Marking {
+  Marking { name: "", finish: :painted, host, color, puff: 100 }
+}
+
 // "AB BC" declares A on B, and then B on C.
 fn hosted(text: Str) -> Map<Letter, Marking> {
   var declared = Map<Letter, Marking>()
-  for word in text.words() {
-    declared[Int(word[0]) - 'A'] = Marking { name: "", host: Int(word[1]) - 'A', color: none }
-  }
+  for word in text.words() { declared[Int(word[0]) - 'A'] = paint(Int(word[1]) - 'A') }
 
   declared
 }
@@ -33,7 +35,7 @@ test parts_in {
 test "a marking has the nearest color down its chain" {
   var declared = hosted("AB BC CD DE")
   (red, blue) = (colors.rgb(255, 0, 0), colors.rgb(0, 0, 255))
-  declared[1] = Marking { name: "", host: 2, color: red }
-  declared[2] = Marking { name: "", host: 3, color: blue }
+  declared[1] = paint(2, red)
+  declared[2] = paint(3, blue)
   expect Markings.new(declared).coats[..5].map(coat => coat.color) == [red, red, blue, none, none]
 }

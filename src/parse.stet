@@ -2,7 +2,7 @@
 import colors { Color }
 import ./drawing { Cell, Drawing, Letter, Overlap, Part, Puff, Shape, capital, named_letter }
 import ./grid { Grid }
-import ./markings { Marking, Markings }
+import ./markings { Finish, Marking, Markings }
 import ./notation {
   filled_lines, heading, has_typed_overlaps, is_word_for, mentions, puts_in_front, grid_line,
   has_typed_cells, is_typed_as, is_typed_row,
@@ -154,7 +154,9 @@ fn parse_declaration(title: Str, settings: Str) -> (Letter, Declaration) {
 
   words = settings.words().list()
   [first, ..] = words else fail Problem.no_shape
-  if first == "painted" { return (letter, :marking(parse_marking(name, words[1..]))) }
+  if Finish.from_name(first) is some(finish) {
+    return (letter, :marking(parse_marking(name, finish, words[1..])))
+  }
 
   shape = Shape.from_name(first) else fail Problem.no_shape
   (color, puff) = parse_settings(words[1..])
@@ -163,14 +165,14 @@ fn parse_declaration(title: Str, settings: Str) -> (Letter, Declaration) {
 }
 
 // Reads words such as "on W black".
-fn parse_marking(name: Str, words: [Str]) -> Marking {
+fn parse_marking(name: Str, finish: Finish, words: [Str]) -> Marking {
   ["on", host, ..] = words else fail Problem.no_host
   if words[2..].any(is_capital) { fail Problem.several_hosts }
   if not is_capital(host) { fail Problem.no_host }
 
   (color, puff) = parse_settings(words[2..])
-  if puff is not none { fail Problem.puffed_paint }
-  Marking { name, host: parse_letter(host), color }
+  if finish == :painted and puff is not none { fail Problem.puffed_paint }
+  Marking { name, finish, host: parse_letter(host), color, puff: puff else 100 }
 }
 
 fn is_capital(word: Str) -> Bool { word.size == 1 and word[0] is 'A'..='Z' }

@@ -73,12 +73,23 @@ test marking_complaint {
   "S: painted on W W"                => "line 2: a marking has just one host, which comes right after `on`"
   "S: painted on W 100%"             => "line 2: a painted marking has no height, so it can't have a percentage"
   "S: painted on W red tan"          => "line 2: `tan` is this part's second color or second puff"
+  "S: raised on W 0%"                => "line 2: `0%` is neither a solid color nor a puff from 1% to 1000%"
+  "S: sunken on W 1001%"             => "line 2: `1001%` is neither a solid color nor a puff from 1% to 1000%"
   "W: painted on W"                  => "line 2: part W is declared twice"
   "S: painted on W\nS: flat"         => "line 3: part S is declared twice"
   "S spot: painted on S"             => "line 2: the markings go round in a circle: S (spot) on S (spot)"
   "B: painted on A\nA: painted on B" => "line 2: the markings go round in a circle: B on A on B"
   "W in front of S\nS: painted on W" => "line 2: S is a marking, so use its part W (wings) instead"
   "D: painted on S\nS: painted on W" => "accepted"
+}
+
+test "a marking's percentage may come before or after its color" {
+  finish: Finish = each(:raised, :sunken)
+  settings = each("150% yellow", "yellow 150%")
+  read = parse("R mid rib: {finish.name} on L {settings}\nL: flat\ngrid\nr")
+  expect read.markings.declared[17]
+    == Marking { name: "mid rib", finish, host: 11, color: colors.rgb(255, 255, 0), puff: 150 }
+  expect read.cells.at(0, 0) == Cell { letter: 17, is_crease: true }
 }
 
 test "a marking needs a host" {

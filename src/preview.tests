@@ -140,3 +140,30 @@ test "a painted cell is lit just as its part would be in that color" {
     }
   }
 }
+
+test "a single raised letter is bright toward the light, and a sunken one away from it" {
+  (finish, sign) = each(("raised", 1), ("sunken", -1))
+  text = typed("A: flat gray\nM: {finish} on A", 15, 15, (x, y) => if x == 7 and y == 7 {
+    "M"
+  } else {
+    "A"
+  })
+
+  picture = sheet_of(parse(text))
+  for light in each_side() {
+    near = brightness(picture, light, 7 + light.x, 7 + light.y)
+    far = brightness(picture, light, 7 - light.x, 7 - light.y)
+    expect sign * (near - far) > 5
+  }
+}
+
+test "a single tall letter casts a shadow on the level plate beyond it" {
+  text = typed("A: flat gray\nM: raised on A 1000%", 15, 15, (x, y) => if x == 7 and y == 7 {
+    "M"
+  } else {
+    "A"
+  })
+
+  (picture, left) = (sheet_of(parse(text)), Light { x: -1, y: 0 })
+  expect brightness(picture, left, 9, 7) < brightness(picture, left, 5, 7) - 30
+}

@@ -1,9 +1,11 @@
 // Turns the membrane's bulge at each cell into a smooth surface, and samples that at each pixel.
 // Distances and heights here are in cells, unless a name says otherwise.
+import arrays
 import vectors { Vec3, vec3 }
 import ./drawing { Cell, Drawing, Letter, Part, part_at }
 import ./grid { Grid }
 import ./layers { Layers }
+import ./markings { Bump, Coat }
 import ./membrane
 
 // How many pixels each cell becomes, across and down.
@@ -24,11 +26,12 @@ pub fn sample(drawing: Drawing, layers: Layers, scale: Scale) -> Grid<Texel?> {
   }
 
   cells = drawing.cells_by_part()
+  coats = drawing.markings.coats
   bulges = membrane.inflate(cells, layers)
   Grid.filled_by(cells.width * scale, cells.height * scale, (x, y) => {
     own = try cells.at(x / scale, y / scale)
-    patch = Patch.around(cells, layers, bulges, own, x / scale, y / scale)
-    (height, normal) = patch.sample(drawing.part(own.letter), x % scale, y % scale, scale)
+    patch = Patch.around(cells, drawing.cells, layers, bulges, own, x / scale, y / scale)
+    (height, normal) = patch.sample(drawing.part(own.letter), coats, x % scale, y % scale, scale)
     Texel { letter: own.letter, height, normal }
   })
 }
@@ -41,17 +44,21 @@ type Patch {
   bulges: Window = [[0.0; 5]; 5],
   creases: Window = [[0.0; 5]; 5],  // This is 1 on the part's own crease lines.
   known: Window = [[1.0; 5]; 5],    // This is 0 under a part in front, where the bulge isn't known.
+  letters: [[Letter; 5]; 5],        // This is the part's letter, except on its own markings.
+  has_markings: Bool = false,
 }
 
+// `cells` has each cell in its part's letter, and `marked` has the markings in theirs.
 fn Patch.around(
   cells: Grid<Cell?>,
+  marked: Grid<Cell?>,
   layers: Layers,
   bulges: Grid<F64>,
   own: Cell,
   cell_x: Int,
   cell_y: Int,
 ) -> Patch {
-  var patch = Patch {}
+  var patch = Patch { letters: [[own.letter; 5]; 5] }
   for row in 0..5 {
     for column in 0..5 {
       (x, y) = (cell_x + column - 2, cell_y + row - 2)
@@ -60,6 +67,10 @@ fn Patch.around(
         :joined => {
           patch.bulges[row][column] = bulges.at(x, y)
           if cells.at(x, y)?.is_crease == true { patch.creases[row][column] = 1.0 }
+          if marked.at(x, y) is some(cell) and cell.letter != own.letter {
+            patch.letters[row][column] = cell.letter
+            patch.has_markings = true
+          }
         }
         :covered => patch.known[row][column] = 0.0
         :pinned => {}
@@ -91,17 +102,24 @@ fn is_across_gap(
 }
 
 // Returns the height and the normal of one of the middle cell's pixels.
-fn Patch.sample(self, part: Part, column: Int, row: Int, scale: Scale) -> (Size, Vec3<F32>) {
+fn Patch.sample(
+  self,
+  part: Part,
+  coats: [Coat],
+  column: Int,
+  row: Int,
+  scale: Scale,
+) -> (Size, Vec3<F32>) {
   pixel = 1.0 / F64(scale)
   x = (F64(column) + 0.5) * pixel - 0.5
   y = (F64(row) + 0.5) * pixel - 0.5
 
   // The slope is taken between the pixel's own edges, so a step to another part doesn't tilt it.
   half = pixel / 2.0
-  fall_right = @height(part, x - half, y) - @height(part, x + half, y)
-  fall_up = @height(part, x, y + half) - @height(part, x, y - half)
+  fall_right = @height(part, coats, x - half, y) - @height(part, coats, x + half, y)
+  fall_up = @height(part, coats, x, y + half) - @height(part, coats, x, y - half)
   normal = vec3(fall_right, fall_up, pixel).normalize() else panic("a surface's slope is finite")
-  units = (@height(part, x, y) * F64(units_per_cell)).round().to_int()
+  units = (@height(part, coats, x, y) * F64(units_per_cell)).round().to_int()
     else panic("a surface's height is finite")
   (units, normal.to_f32())
 }
@@ -110,8 +128,33 @@ const flat_thickness = 1.0
 const flat_rim_width = 1.5
 const creased_slope = 0.8
 const deepest_groove = 2.0
+const bump_height = 0.5
 
-fn Patch.height(self, part: Part, x: F64, y: F64) -> F64 {
+// Each cell's bumps are worked out in full, and only then blended. A blend of heights that are all
+// above the ground is above it too, so sunken markings can't cut through where they meet.
+fn Patch.height(self, part: Part, coats: [Coat], x: F64, y: F64) -> F64 {
+  bare = @bare_height(part, x, y)
+  if not @has_markings { return bare }
+
+  rises = arrays.map(@letters, row => arrays.map(row, letter => rise(coats[letter].bumps, bare)))
+  bare + @smooth(rises, x, y)
+}
+
+// Returns how far the bumps move the surface of a part that's this thick, away from their edges.
+fn rise(bumps: [Bump], bare: F64) -> F64 {
+  var thickness = bare
+  for bump in bumps {
+    match bump {
+      :up(puff) => thickness += bump_height * F64(puff) / 100.0
+      :down(puff) => thickness -= min(bump_height * F64(puff) / 100.0, thickness / 2.0)
+    }
+  }
+
+  thickness - bare
+}
+
+// Returns the height that the part would have with no markings.
+fn Patch.bare_height(self, part: Part, x: F64, y: F64) -> F64 {
   natural = match part.shape {
     :round => (2.0 * @bulge(x, y)).sqrt()  // This makes a disc into half a ball.
     :creased => creased_slope * @distance_to_outline(x, y)
