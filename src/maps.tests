@@ -1,6 +1,6 @@
 import ./drawing { capital }
 import ./parse { parse }
-import ./samples { Doodle, disc, is_near, typed }
+import ./samples { Doodle, MarkedDoodle, disc, first_marking, is_near, typed }
 
 type SmallScale = Int where 1 <= it <= 3
 
@@ -166,4 +166,46 @@ test "a marking has its own color, or else its host's" {
   header = "A: flat red\nB: painted on A\nC: painted on B black\nD: painted on C"
   expect make(parse("{header}\ngrid\nABcD"), 1).color.rows
     == [[[255, 0, 0], [255, 0, 0], [1, 1, 1], [1, 1, 1]]]
+}
+
+test "retyping paint in its host's letter changes no relief" (
+  marked: MarkedDoodle,
+  scale: SmallScale,
+) {
+  (heading, rows) = marked.halves()
+  painted = make(parse(heading + rows), scale)
+  for letter in first_marking..first_marking + 4 {
+    if marked.finish(letter) != :painted { continue }
+    (paint, host) = ("{capital(letter)}", "{capital(marked.host(letter))}")
+    retyped = rows.replace(paint, host).replace(paint.lower_ascii(), host.lower_ascii())
+    bare = make(parse(heading + retyped), scale)
+    expect painted.height.rows == bare.height.rows and painted.normal.rows == bare.normal.rows
+    expect painted.pixels_per_gray == bare.pixels_per_gray
+  }
+}
+
+test "markings keep the silhouette, and share their parts' overlaps" (
+  marked: MarkedDoodle,
+  scale: SmallScale,
+) {
+  (heading, grid) = marked.halves()
+  rows = grid.upper_ascii().lines().map(line => "{line}")
+  Maps { height: heights, normal, preview: sheet, color, .. } = make(parse(heading + grid), scale)
+  for y in 0..heights.height {
+    for x in 0..heights.width {
+      here = Int(rows[y / scale][x / scale])
+      for pixel in [heights.at(x, y), normal.at(x, y), sheet.at(x, y), color.at(x, y)] {
+        expect (pixel == black) == (here == '.')
+      }
+
+      for step in 0..9 {
+        (u, v) = (x + step % 3 - 1, y + step / 3 - 1)
+        if not heights.has(u, v) { continue }
+        there = Int(rows[v / scale][u / scale])
+        if marked.doodle.overlaps().has((marked.part(here - 'A'), marked.part(there - 'A'))) {
+          expect heights.at(x, y)[0] > heights.at(u, v)[0]
+        }
+      }
+    }
+  }
 }

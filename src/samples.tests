@@ -1,5 +1,6 @@
 // Drawings that several modules' tests use.
-import ./drawing { Drawing, Shape }
+import ./drawing { Drawing, Puff, Shape, capital }
+import ./markings { Finish }
 import ./parse { parse }
 
 // Returns a drawing's text, with a grid that has the character `ink(x, y)` in each cell.
@@ -62,6 +63,53 @@ pub fn Doodle.text(self) -> Text {
     ink = @inks[7 * y + x]
     if x + y == 0 and ink == :blank { "A" } else { ink.text }
   })
+}
+
+// Any letter before the marking's own can be its host, so there's no circle.
+data Mark { finish: Finish, puff: Puff, host_choice: u8 }
+
+// What a test generates to get a doodle with four markings, E to H, on some of its drawn cells.
+pub type MarkedDoodle { pub doodle: Doodle, marks: [Mark; 4], marked: [FourLetters?; 49] }
+
+pub const first_marking = 4
+
+pub fn MarkedDoodle.host(self, letter: Int) -> Int {
+  Int(@marks[letter - first_marking].host_choice) % letter
+}
+
+pub fn MarkedDoodle.finish(self, letter: Int) -> Finish { @marks[letter - first_marking].finish }
+
+pub fn MarkedDoodle.puff(self, letter: Int) -> Puff { @marks[letter - first_marking].puff }
+
+pub fn MarkedDoodle.part(self, letter: Int) -> Int {
+  if letter < first_marking { letter } else { @part(@host(letter)) }
+}
+
+// Returns the text down to the `grid` line, and the rows after it.
+pub fn MarkedDoodle.halves(self) -> (Text, Text) {
+  var markings = ""
+  for letter in [6, 4, 7, 5] {
+    finish = @finish(letter)
+    puff = if finish == :painted { "" } else { "{@puff(letter)}%" }
+    markings.add("{capital(letter)}: {finish.name} on {capital(@host(letter))} {puff}\n")
+  }
+
+  plain = @doodle.text()
+  (heading, some(grid)) = plain.cut_text("grid\n") else panic("a doodle has a grid")
+  var rows = ""
+  for y, row in grid.lines() {
+    for x, ink in row.bytes {
+      if ink != '.' and @marked[7 * y + x] is some(mark) {
+        rows.push_char(Char(u8(mark + if ink is 'a'..='z' { 'e' } else { 'E' })))
+      } else {
+        rows.push_char(Char(ink))
+      }
+    }
+
+    rows.push('\n')
+  }
+
+  ("{markings}{heading}grid\n", rows)
 }
 
 pub fn is_near(actual: F64, expected: F64, margin: F64) -> Bool {

@@ -1,6 +1,7 @@
+import ./drawing { capital }
 import ./layers { arrange }
 import ./parse { parse }
-import ./samples { Doodle, disc, is_near, typed }
+import ./samples { Doodle, MarkedDoodle, disc, first_marking, is_near, typed }
 
 fn surface_of(drawing: Drawing, scale: Scale = 1) -> Grid<Texel?> {
   sample(drawing, arrange(drawing.overlaps), scale)
@@ -232,5 +233,82 @@ test "a marking's edge is a smooth slope" {
   for x in 24..60 {
     expect 0.0 <= height_at(boss, x + 1, 60) - height_at(boss, x, 60) < 0.05
     expect is_near(normal_at(boss, x + 1, 60).x, normal_at(boss, x, 60).x, 0.06)
+  }
+}
+
+test "a marking doesn't bend another part, or a piece across a gap" {
+  header = "A: round\nB: round\nM: {each("raised", "sunken")} on A 1000%"
+  overlap = each("", "A in front of B", "B in front of A")
+  beside = each("BB", ".A")
+  plain = surface_of(parse("{header}\n{overlap}\ngrid\nAA{beside}\nAA{beside}"), 4)
+  marked = surface_of(parse("{header}\n{overlap}\ngrid\nAM{beside}\nAM{beside}"), 4)
+  for y in 0..8 {
+    expect marked.rows[y][8..] == plain.rows[y][8..] and marked.at(7, y) != plain.at(7, y)
+  }
+}
+
+test "long chains of sunken markings never cut through where they meet" {
+  // B and C lie on A, and each later letter on the one two before it.
+  chains = List.filled_by(25, i => "{capital(i + 1)}: sunken on {capital(max(i - 1, 0))} 1000%")
+  header = "A: flat\n{chains.join("\n")}"
+  pits =
+    surface_of(parse(typed(header, 4, 9, (x, y) => if (x + y) % 2 == 0 { "Y" } else { "Z" })), 3)
+  for y in 0..27 {
+    for x in 0..12 { expect height_at(pits, x, y) >= 0.0 }
+  }
+}
+
+// The height of a cell that's well inside a marking, where its part alone is `bare` thick.
+fn full_height(marked: MarkedDoodle, letter: Int, bare: F64) -> F64 {
+  if letter < first_marking { return bare }
+  host = full_height(marked, marked.host(letter), bare)
+  amount = F64(marked.puff(letter)) / 200.0
+  match marked.finish(letter) {
+    :painted => host
+    :raised => host + amount
+    :sunken => max(host - amount, host / 2.0)
+  }
+}
+
+test "each height is between those of its part and of that part's markings nearby" (
+  marked: MarkedDoodle,
+) {
+  (heading, rows) = marked.halves()
+  drawing = parse(heading + rows)
+  cells = drawing.cells
+  unmarked: Grid<Cell?> = Grid.filled_by(cells.width, cells.height, (x, y) => {
+    cells.at(x, y).map(cell => Cell { ..cell, letter: marked.part(cell.letter) })
+  })
+
+  (actual, plain) = (surface_of(drawing, 2), surface_of(Drawing { ..drawing, cells: unmarked }, 2))
+  for y in 0..actual.height {
+    for x in 0..actual.width {
+      own = unmarked.at(x / 2, y / 2) else continue
+      bare = height_at(plain, x, y)
+      var lowest = bare, highest = bare
+      for step in 0..25 {
+        (u, v) = (x / 2 + step % 5 - 2, y / 2 + step / 5 - 2)
+        if cells.has(u, v)
+            and cells.at(u, v) is some(cell)
+            and marked.part(cell.letter) == own.letter {
+          full = full_height(marked, cell.letter, bare)
+          (lowest, highest) = (min(lowest, full), max(highest, full))
+        }
+      }
+
+      expect lowest - 0.001 <= height_at(actual, x, y) <= highest + 0.001
+    }
+  }
+}
+
+test "any marking has its full height inside a block of 5 by 5" (marked: MarkedDoodle) {
+  (heading, _) = marked.halves()
+  for letter in first_marking..first_marking + 4 {
+    blocks = [letter, marked.part(letter)].map(ink => {
+      surface_of(parse(heading + ("{capital(ink)}".repeat(5) + "\n").repeat(5)), 2)
+    })
+
+    full = full_height(marked, letter, height_at(blocks[1], 4, 4))
+    expect is_near(height_at(blocks[0], 4, 4), full, 0.001)
   }
 }
