@@ -67,7 +67,9 @@ fn Patch.around(
         :joined => {
           patch.bulges[row][column] = bulges.at(x, y)
           if cells.at(x, y)?.is_crease == true { patch.creases[row][column] = 1.0 }
-          if marked.at(x, y) is some(cell) and cell.letter != own.letter {
+          if marked.at(x, y) is some(cell)
+              and cell.letter != own.letter
+              and is_bridged(cells, layers, own, cell_x, cell_y, x, y) {
             patch.letters[row][column] = cell.letter
             patch.has_markings = true
           }
@@ -99,6 +101,32 @@ fn is_across_gap(
   }
 
   true
+}
+
+// Says whether a marking at (x, y) reaches the part's own cell. It does if the part has a cell that
+// touches both, or runs on under all such cells. That's stricter than `is_across_gap`, so that two
+// legs stay apart right up to the body that covers them both.
+fn is_bridged(
+  cells: Grid<Cell?>,
+  layers: Layers,
+  own: Cell,
+  own_x: Int,
+  own_y: Int,
+  x: Int,
+  y: Int,
+) -> Bool {
+  var is_all_covered = true
+  for v in max(y, own_y) - 1..=min(y, own_y) + 1 {
+    for u in max(x, own_x) - 1..=min(x, own_x) + 1 {
+      match membrane.neighbor(cells, layers, own, u, v) {
+        :joined => return true
+        :covered => {}
+        :pinned => is_all_covered = false
+      }
+    }
+  }
+
+  is_all_covered
 }
 
 // Returns the height and the normal of one of the middle cell's pixels.

@@ -312,3 +312,17 @@ test "any marking has its full height inside a block of 5 by 5" (marked: MarkedD
     expect is_near(height_at(blocks[0], 4, 4), full, 0.001)
   }
 }
+
+test "a marking on one leg doesn't bend the next, though both run under the body" {
+  header = "L: round\nB: round\nM: raised on L 1000%\nB in front of L\ngrid\nBBBBB"
+  plain = surface_of(parse("{header}\nLL.LL\nLL.LL"), 4)
+  marked = surface_of(parse("{header}\nLL.ML\nLL.ML"), 4)
+  for y in 0..12 { expect marked.rows[y][..8] == plain.rows[y][..8] }
+}
+
+test "a rib keeps its height up to the edge of a part in front" {
+  header = "A: flat\nB: round\nM: raised on A 1000%\nB in front of A"
+  text = typed(header, 11, 21, (x, y) => if y == 12 { "B" } else if x == 5 { "M" } else { "A" })
+  leaf = surface_of(parse(text), 4)
+  expect height_at(leaf, 22, 47) == height_at(leaf, 22, 30)
+}
