@@ -216,7 +216,7 @@ fn parse_overlap_lines(statements: [Line], legend: Legend) -> List<Overlap> {
   overlaps
 }
 
-// Reads a line such as "W H in front of L, A". A line that declares a part has no overlaps.
+// Reads a line such as "W H in front of L, A". A line that declares a letter has no overlaps.
 fn parse_overlaps(line: Str, legend: Legend) -> List<Overlap> {
   claim if succeeds {
     every front: Letter, back: Letter {
@@ -224,7 +224,7 @@ fn parse_overlaps(line: Str, legend: Legend) -> List<Overlap> {
     }
   }
 
-  plain = line.replace(",", " ").replace(":", " ")
+  plain = without_host(line).replace(",", " ").replace(":", " ")
   words = plain.words().list()
   if line.has(':') {
     if ends_like_overlap(words) { fail Problem.overlap_with_colon }
@@ -236,6 +236,14 @@ fn parse_overlaps(line: Str, legend: Legend) -> List<Overlap> {
   backs = parse_declared_letters(words[at + 3..], legend)
   prove every i in 0..words.size { i == at or words[i] != "in" }
   fronts.flat_map(front => backs.map(back => Overlap { front, back }))
+}
+
+// Cuts a marking's line at its colon, so that the host in "S spot in front of the eye: painted on
+// W" isn't taken for the end of an overlap.
+fn without_host(line: Str) -> Str {
+  (title, some(settings)) = line.cut(':') else return line
+  [first, ..] = settings.words().list() else return line
+  if Finish.from_name(first) is none { line } else { title }
 }
 
 // A part may be named "horn in front of the head", but "horn in front of H" was meant as an

@@ -5,6 +5,8 @@ const sample = """
   B: flat
   L legs: creased 150% black
   A: round
+  D dots: painted on P white
+  P pits: sunken on W 50%
 
   grid
     .Ww.
@@ -137,6 +139,19 @@ test "a part's name may say what it's in front of, but not by that part's letter
     problem: :overlap_with_colon,
     ..,
   }
+}
+
+test "so may a marking's name, though its host's letter follows" {
+  read = parse("A: flat\nB spot in front of the eye: painted on A\ngrid\nAB")
+  expect read.markings.declared[1].name == "spot in front of the eye" and read.overlaps.is_empty()
+  expect parse("A: flat\nB in front of A: raised on A\ngrid\nAB") fails Mistake {
+    line: 2,
+    problem: :overlap_with_colon,
+    ..,
+  }
+
+  ending = each("in front of A", "in front of C", "in front of C,")
+  expect parse("A: flat\nB: raised on A {ending}\nC: flat\ngrid\nAB") fails Mistake { line: 2, .. }
 }
 
 test "damaged text is read or refused" (position: u16, new_byte: u8?) {
