@@ -6,6 +6,7 @@ let a game light it. It's written in Stet.
     stet build -o tmp/puff
     tmp/puff examples/beetle.txt tmp/beetle --scale 8
     tmp/puff examples/grass.txt tmp/grass
+    tmp/puff examples/ladybird.txt tmp/ladybird --scale 8
 
 Each letter is one pixel, or with `--scale N` a square of N by N, with a smooth surface across them.
 The folder gets four PPM pictures. Each is pure black where nothing was drawn, and nowhere else.
@@ -26,6 +27,7 @@ picture can't be saved.
     W wing cases: round crimson
     H head: round #403838 80%
     L leaf: creased yellowgreen
+    S spots: painted on W black
 
     W in front of H, L
     H in front of L
@@ -35,7 +37,7 @@ picture can't be saved.
     ....LLLHHLLL....
     ..LLLLHHHHLLLL..
     .LLLLWWWwWWWLLL.
-    LLLLWWWWwWWWWLLL
+    LLLLWSSWwWSSWLLL
     .LLLWWWWwWWWWLL.
     ..LLLWWWwWWWLL..
     ....LLWWwWWL....
@@ -45,12 +47,22 @@ picture can't be saved.
   - `round` swells like a balloon, so a disc becomes half a ball.
   - `flat` is a level plate with a narrow rounded rim.
   - `creased` is folded along its middle, like a blade of grass.
+- **A marking** has a letter and a name as a part does. In place of a shape it has `painted on`,
+  `raised on` or `sunken on`, and the letter of its host, which is a part or another marking. It may
+  have a color, and else takes its host's. Its cells belong to the part at the end of its chain of
+  hosts, and are inflated and lifted with it. So an overlap has to name that part, and markings that
+  lie on one another in a circle are refused.
+  - `painted` changes only the color.
+  - `raised` and `sunken` follow the host's curve, half a letter's width above or below it, with
+    sloping edges. A percentage from 1% to 1000% scales that, as in `R midrib: raised on L 150%`.
+    A sunken marking takes at most half of its host's thickness.
+  - Paint on a bump stays raised, and a bump on a bump adds to it.
 - **An overlap** says which parts are in front of which. The part behind keeps its fullness, as if it
   ran on underneath, and the part in front is lifted clear of it. Claims that go round in a circle
   are refused, as in `the overlaps go round in a circle: H (head) in front of L (leaf) in front of
   H (head)`.
 - **The grid** comes last, and its rows are all the same width. A dot is empty, and a capital belongs
-  to that part. A small letter belongs to the part too, and presses a crease line into it.
+  to that part or marking. A small letter belongs to it too, and presses a crease line into it.
 
 ## What's proved and what's tested
 

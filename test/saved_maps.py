@@ -2,6 +2,7 @@
 # Runs the built program on the examples and on a large drawing, and checks the files that it saves
 # against the typed text, with none of the program's own code.
 import os
+import re
 import subprocess
 from pathlib import Path
 
@@ -29,11 +30,16 @@ def declared_overlaps(header):
             yield from ((front, back) for front in fronts.split() for back in backs.split())
 
 
+def part_of(letter, hosts):
+    return part_of(hosts[letter], hosts) if letter in hosts else letter
+
+
 def check(drawing, scale):
     subprocess.run([os.environ["PROGRAM"], drawing, "maps", "--scale", str(scale)], check=True)
     header, grid = Path(drawing).read_text().split("\ngrid\n")
+    hosts = dict(re.findall(r"^([A-Z]).*: \w+ on ([A-Z])", header, re.MULTILINE))
     letters = [
-        [letter for letter in row for _ in range(scale)]
+        [part_of(letter, hosts) for letter in row for _ in range(scale)]
         for row in grid.upper().split()
         for _ in range(scale)
     ]
@@ -61,18 +67,22 @@ def check(drawing, scale):
     assert met == overlaps, f"{drawing} has parts that never meet: {overlaps - met}"
 
 
-def write_crossed_bands(path, side):
+def write_crossed_bands(path, side, is_marked):
     def ink(x, y):
-        return "C" if abs(x - y) < 5 else "B" if abs(x + y - side) < 20 else "A"
+        part, marking = "CF" if abs(x - y) < 5 else "BE" if abs(x + y - side) < 20 else "AD"
+        return marking if is_marked and (x // 7 + y // 7) % 2 else part
 
     rows = ["".join(ink(x, y) for x in range(side)) for y in range(side)]
     header = "A: round\nB: creased\nC: flat\nB in front of A\nC in front of B\ngrid\n"
+    if is_marked:
+        header = "D: raised on A 1000%\nE: sunken on B 1000%\nF: painted on C black\n" + header
     Path(path).write_text(header + "\n".join(rows))
 
 
-for name in ["beetle.txt", "grass.txt"]:
+for name in ["beetle.txt", "grass.txt", "ladybird.txt"]:
     check(EXAMPLES / name, 1)
     check(EXAMPLES / name, 3)
 
-write_crossed_bands("large.txt", 400)
-check("large.txt", 1)
+for is_marked in [False, True]:
+    write_crossed_bands("large.txt", 400, is_marked)
+    check("large.txt", 1)
