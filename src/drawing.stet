@@ -48,6 +48,16 @@ pub fn Drawing.cells_by_part(self) -> Grid<Cell?> {
   })
 }
 
+// Returns the drawing with each painted cell in the letter of what's under the paint.
+pub fn Drawing.without_paint(self) -> Drawing {
+  cells: Grid<Cell?> = Grid.filled_by(@cells.width, @cells.height, (x, y) => {
+    cell = try @cells.at(x, y)
+    Cell { ..cell, letter: @markings.coats[cell.letter].under_paint }
+  })
+
+  Drawing { ..self, cells }
+}
+
 // Returns a cell's color, or none if nothing is drawn there.
 pub fn Drawing.color_at(self, x: Int, y: Int) -> Color? {
   cell = try @cells.at(x, y)

@@ -98,7 +98,7 @@ pub fn make(drawing: Drawing, scale: Scale) -> Maps {
     chain_carries_through(layers, drawing.overlaps, chain, chain.size - 1)
   }
 
-  relief = Relief.new(surface.sample(drawing, layers, scale), layers)
+  relief = Relief.new(surface.sample(drawing.without_paint(), layers, scale), layers)
   Maps {
     height: height_map(relief),
     normal: normal_map(relief),

@@ -13,6 +13,7 @@ pub type Bump = up(Puff) | down(Puff)
 // What a letter's whole chain of hosts comes to. A part's own letter has a chain of one.
 pub data Coat {
   part: Letter,
+  under_paint: Letter,     // The first letter down the chain that isn't paint.
   color: Color? = none,    // This is none if the part's own color shows.
   bumps: List<Bump> = [],  // From the one on the part to the one on top.
 }
@@ -31,24 +32,24 @@ pub fn Markings.new(take declared: Map<Letter, Marking>) -> Markings {
   links = declared.map((letter, marking) => Overlap { front: letter, back: marking.host })
   order = arrange(links) catch circle { fail from_first_declared(circle, declared.keys()) }
 
-  var coats = List.filled_by(letter_count, letter => Coat { part: letter })
+  var coats = List.filled_by(letter_count, letter => Coat { part: letter, under_paint: letter })
   for letter in order.back_to_front {
     marking = declared.get(letter) else continue
-    coats[letter] = coats[marking.host].under(marking)
+    coats[letter] = coats[marking.host].under(letter, marking)
   }
 
   Markings { declared, coats }
 }
 
 // Returns the coat that results from laying a marking on this one.
-fn Coat.under(self, marking: Marking) -> Coat {
-  bumps = match marking.finish {
-    :painted => @bumps
-    :raised => @bumps + [:up(marking.puff)]
-    :sunken => @bumps + [:down(marking.puff)]
+fn Coat.under(self, letter: Letter, marking: Marking) -> Coat {
+  (under_paint, bumps) = match marking.finish {
+    :painted => (@under_paint, @bumps)
+    :raised => (letter, @bumps + [:up(marking.puff)])
+    :sunken => (letter, @bumps + [:down(marking.puff)])
   }
 
-  Coat { part: @part, color: marking.color else @color, bumps }
+  Coat { part: @part, under_paint, color: marking.color else @color, bumps }
 }
 
 fn from_first_declared(circle: Circle, letters: [Letter]) -> HostCircle {
