@@ -50,6 +50,11 @@ pub fn Drawing.cells_by_part(self) -> Grid<Cell?> {
 
 // Returns the drawing with each painted cell in the letter of what's under the paint.
 pub fn Drawing.without_paint(self) -> Drawing {
+  claim result.cells.width == @cells.width and result.cells.height == @cells.height
+  claim every y in 0..@cells.height, x in 0..@cells.width {
+    part_at(result, x, y) == part_at(self, x, y)
+  }
+
   cells: Grid<Cell?> = Grid.filled_by(@cells.width, @cells.height, (x, y) => {
     cell = try @cells.at(x, y)
     Cell { ..cell, letter: @markings.coats[cell.letter].under_paint }

@@ -1,12 +1,14 @@
 // Makes a drawing's pictures. The claims here tie the finished pictures to the drawing.
 import ./drawing { Drawing, Letter, part_at }
 import ./grid { Grid }
-import ./layers { Circle, arrange, chain_carries_through, is_chain, has_no_repeats, is_circle }
+import ./layers {
+  Circle, Layers, arrange, chain_carries_through, is_chain, has_no_repeats, is_circle,
+}
 import ./lift { touch }
 import ./ppm { Picture, black }
 import ./preview { gutter }
 import ./relief { Relief }
-import ./surface { Scale }
+import ./surface { Scale, Texel }
 
 pub data Maps {
   height: Picture,
@@ -98,7 +100,7 @@ pub fn make(drawing: Drawing, scale: Scale) -> Maps {
     chain_carries_through(layers, drawing.overlaps, chain, chain.size - 1)
   }
 
-  relief = Relief.new(surface.sample(drawing.without_paint(), layers, scale), layers)
+  relief = Relief.new(unpainted_surface(drawing, layers, scale), layers)
   Maps {
     height: height_map(relief),
     normal: normal_map(relief),
@@ -106,6 +108,16 @@ pub fn make(drawing: Drawing, scale: Scale) -> Maps {
     color: color_map(drawing, scale),
     pixels_per_gray: relief.cells_per_gray() * F64(scale),
   }
+}
+
+fn unpainted_surface(drawing: Drawing, layers: Layers, scale: Scale) -> Grid<Texel?> {
+  claim result.width == drawing.cells.width * scale
+  claim result.height == drawing.cells.height * scale
+  claim every y in 0..result.height, x in 0..result.width {
+    result.at(x, y)?.letter == letter_at(drawing, scale, x, y)
+  }
+
+  surface.sample(drawing.without_paint(), layers, scale)
 }
 
 fn height_map(relief: Relief) -> Picture {
@@ -145,6 +157,8 @@ fn channel(component: F32, least: u8) -> u8 {
 
 // The unlit colors. Black is kept for the background, so a black letter gets the next gray up.
 fn color_map(drawing: Drawing, scale: Scale) -> Picture {
+  claim has_silhouette(result, drawing, scale)
+
   Grid.filled_by(drawing.cells.width * scale, drawing.cells.height * scale, (x, y) => {
     color = drawing.color_at(x / scale, y / scale) else return black
     rgb = [color.red(), color.green(), color.blue()]

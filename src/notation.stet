@@ -1,6 +1,7 @@
 // What a drawing's text says, for the claims to use. It's written from README.md's account of the
 // format, and calls no function of the parser that it judges.
 import ./drawing { Cell, Drawing, Letter, Overlap }
+import ./markings { Marking }
 
 // The lines that aren't blank.
 pub spec fn filled_lines(text: Str) -> [Str] {
@@ -44,10 +45,42 @@ pub spec fn mentions(words: [[u8]], letter: Letter) -> Bool {
   any word in words { is_word_for(word, letter) }
 }
 
+pub spec fn words_after_colon(line: [u8]) -> [[u8]] {
+  settings = line.cut(':').1 else return []
+  settings.word_list()
+}
+
+pub spec fn starts_with_finish(words: [[u8]]) -> Bool {
+  words.size > 0 and (words[0] == "painted" or words[0] == "raised" or words[0] == "sunken")
+}
+
+// The marking's letter starts the line, and any capital after the colon is its host.
+pub spec fn lays_on(line: [u8], marking: Letter, host: Letter) -> Bool {
+  title = line.cut(':').0.word_list()
+  starts_with_finish(words_after_colon(line))
+    and title.size > 0
+    and is_word_for(title[0], marking)
+    and mentions(words_after_colon(line), host)
+}
+
+// These are all the markings that were typed outside comments, each with its one host.
+pub spec fn has_typed_hosts(declared: Map<Letter, Marking>, text: Str) -> Bool {
+  every marking: Letter, host: Letter {
+    (declared.get(marking)?.host == host) == any line in heading(text) {
+      not line.trim().starts_with("#") and lays_on(line, marking, host)
+    }
+  }
+}
+
+// An overlap may be anywhere on a line, except after a marking's colon, where a capital is a host.
+pub spec fn room_for_overlap(line: [u8]) -> [u8] {
+  if starts_with_finish(words_after_colon(line)) { line.cut(':').0 } else { line }
+}
+
 // One letter comes before the words "in front of", and the other after them. A comma or a colon is
 // a space.
 pub spec fn puts_in_front(line: [u8], front: Letter, back: Letter) -> Bool {
-  words = line.replace(",", " ").replace(":", " ").word_list()
+  words = room_for_overlap(line).replace(",", " ").replace(":", " ").word_list()
   any at in 0..words.size - 2 {
     words[at] == "in"
       and words[at + 1] == "front"
@@ -72,5 +105,7 @@ pub spec fn has_typed_overlaps(overlaps: [Overlap], text: Str) -> Bool {
 }
 
 pub spec fn is_read_from(drawing: Drawing, text: Str) -> Bool {
-  has_typed_cells(drawing.cells.rows, text) and has_typed_overlaps(drawing.overlaps, text)
+  has_typed_cells(drawing.cells.rows, text)
+    and has_typed_overlaps(drawing.overlaps, text)
+    and has_typed_hosts(drawing.markings.declared, text)
 }

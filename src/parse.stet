@@ -5,7 +5,8 @@ import ./grid { Grid }
 import ./markings { Finish, Marking, Markings }
 import ./notation {
   filled_lines, heading, has_typed_overlaps, is_word_for, mentions, puts_in_front, grid_line,
-  has_typed_cells, is_typed_as, is_typed_row,
+  has_typed_cells, is_typed_as, is_typed_row, has_typed_hosts, lays_on, room_for_overlap,
+  starts_with_finish,
 }
 
 pub type Problem =
@@ -67,6 +68,7 @@ fn Line.mistake(self, take problem: Problem) -> Mistake { Mistake { line: @numbe
 pub fn parse(text: Str) -> Drawing {
   claim if succeeds { has_typed_cells(result.cells.rows, text) }
   claim if succeeds { has_typed_overlaps(result.overlaps, text) }
+  claim if succeeds { has_typed_hosts(result.markings.declared, text) }
 
   lines = number_lines(text)
   grid_at = lines.find_where(line => line.text.trim() == "grid")
@@ -116,8 +118,24 @@ fn Legend.has(self, letter: Letter) -> Bool { @parts.has(letter) or @markings.de
 type Declaration = part(Part) | marking(Marking)
 
 fn parse_legend(statements: [Line]) -> Legend {
+  claim if succeeds {
+    every letter: Letter, host: Letter {
+      (result.markings.declared.get(letter)?.host == host)
+        == any line in statements { lays_on(line.text, letter, host) }
+    }
+  }
+
   var parts = Map<Letter, Part>(), markings = Map<Letter, Marking>(), lines = Map<Letter, Int>()
-  for line in statements {
+  for at, line in statements {
+    invariant every letter: Letter {
+      if markings.has(letter) { lines.has(letter) }
+    }
+
+    invariant every letter: Letter, host: Letter {
+      (markings.get(letter)?.host == host)
+        == any i in 0..at { lays_on(statements[i].text, letter, host) }
+    }
+
     (title, some(settings)) = line.text.cut(':') else continue
     (letter, declaration) = parse_declaration(title, settings) catch e { fail line.mistake(e) }
     if lines.has(letter) { fail line.mistake(:declared_twice(letter)) }
@@ -133,6 +151,8 @@ fn parse_legend(statements: [Line]) -> Legend {
 
 // `lines` has the line number of each letter's declaration.
 fn follow_hosts(markings: Map<Letter, Marking>, lines: Map<Letter, Int>) -> Markings {
+  claim if succeeds { identical(result.declared, markings) }
+
   for letter, marking in markings {
     if not lines.has(marking.host) {
       fail Mistake { line: lines[letter], problem: :undeclared_host(marking.host) }
@@ -147,6 +167,20 @@ fn follow_hosts(markings: Map<Letter, Marking>, lines: Map<Letter, Int>) -> Mark
 
 // Reads the two sides of a line such as "W wings: round crimson 80%" or "S spots: painted on W".
 fn parse_declaration(title: Str, settings: Str) -> (Letter, Declaration) {
+  claim if succeeds {
+    title.bytes.word_list().size > 0 and is_word_for(title.bytes.word_list()[0], result.0)
+  }
+
+  claim if succeeds {
+    (result.1 is :marking(_)) == starts_with_finish(settings.bytes.word_list())
+  }
+
+  claim if succeeds and result.1 is :marking(marking) {
+    every host: Letter {
+      mentions(settings.bytes.word_list(), host) == (host == marking.host)
+    }
+  }
+
   title_words = title.words().list()
   [initial, ..] = title_words else fail Problem.unknown_line
   letter = parse_letter(initial)
@@ -166,6 +200,10 @@ fn parse_declaration(title: Str, settings: Str) -> (Letter, Declaration) {
 
 // Reads words such as "on W black".
 fn parse_marking(name: Str, finish: Finish, words: [Str]) -> Marking {
+  claim if succeeds {
+    every letter: Letter { mentions(words, letter) == (letter == result.host) }
+  }
+
   ["on", host, ..] = words else fail Problem.no_host
   if words[2..].any(is_capital) { fail Problem.several_hosts }
   if not is_capital(host) { fail Problem.no_host }
@@ -241,6 +279,8 @@ fn parse_overlaps(line: Str, legend: Legend) -> List<Overlap> {
 // Cuts a marking's line at its colon, so that the host in "S spot in front of the eye: painted on
 // W" isn't taken for the end of an overlap.
 fn without_host(line: Str) -> Str {
+  claim result == room_for_overlap(line)
+
   (title, some(settings)) = line.cut(':') else return line
   [first, ..] = settings.words().list() else return line
   if Finish.from_name(first) is none { line } else { title }
