@@ -1,5 +1,5 @@
 // Makes a drawing's pictures. The claims here tie the finished pictures to the drawing.
-import ./drawing { Drawing, Letter, part_at }
+import ./drawing { Cell, Drawing, Letter, part_at }
 import ./grid { Grid }
 import ./layers {
   Circle, Layers, arrange, chain_carries_through, is_chain, has_no_repeats, is_circle,
@@ -91,6 +91,15 @@ pub fn make(drawing: Drawing, scale: Scale) -> Maps {
     }
   }
 
+  // These depend only on what's under the paint.
+  claim if succeeds {
+    order = arrange(drawing.overlaps)
+    under = Relief.new(unpainted_surface(drawing, order, scale), order)
+    identical(result.height, height_map(under))
+      and identical(result.normal, normal_map(under))
+      and identical(result.pixels_per_gray, under.cells_per_gray() * F64(scale))
+  }
+
   layers = arrange(drawing.overlaps)
   prove every chain: List<Letter> {
     if chain.size > 1 and is_chain(chain, drawing.overlaps) {
@@ -110,12 +119,46 @@ pub fn make(drawing: Drawing, scale: Scale) -> Maps {
   }
 }
 
+// `after` is `before` with each cell of one letter retyped in another, small or capital as it was.
+spec fn is_retyped(after: Grid<Cell?>, before: Grid<Cell?>, from: Letter, to: Letter) -> Bool {
+  after.width == before.width
+    and after.height == before.height
+    and every y in 0..before.height, x in 0..before.width {
+      if before.at(x, y) is some(cell) and cell.letter == from {
+        after.at(x, y) == Cell { ..cell, letter: to }
+      } else {
+        after.at(x, y) == before.at(x, y)
+      }
+    }
+}
+
+pub proof fn paint_keeps_relief(drawing: Drawing, paint: Letter, cells: Grid<Cell?>, scale: Scale) {
+  require drawing.markings.declared.get(paint) is some(marking)
+    and marking.finish == :painted
+    and is_retyped(cells, drawing.cells, paint, marking.host)
+
+  spec retyped = Drawing { ..drawing, cells }
+  claim if make(drawing, scale) returns painted and make(retyped, scale) returns plain {
+    identical(painted.height, plain.height)
+      and identical(painted.normal, plain.normal)
+      and identical(painted.pixels_per_gray, plain.pixels_per_gray)
+  }
+
+  prove every y in 0..cells.height {
+    identical(drawing.without_paint().cells.rows[y], retyped.without_paint().cells.rows[y])
+  }
+
+  prove identical(drawing.without_paint(), retyped.without_paint())
+}
+
 fn unpainted_surface(drawing: Drawing, layers: Layers, scale: Scale) -> Grid<Texel?> {
   claim result.width == drawing.cells.width * scale
   claim result.height == drawing.cells.height * scale
   claim every y in 0..result.height, x in 0..result.width {
     result.at(x, y)?.letter == letter_at(drawing, scale, x, y)
   }
+
+  claim identical(result, surface.sample(drawing.without_paint(), layers, scale))
 
   surface.sample(drawing.without_paint(), layers, scale)
 }

@@ -29,12 +29,14 @@ pub type Markings {
   }
   claim every letters: List<Letter> { not is_host_circle(letters, @declared) }
 
-// A marking belongs to its host's part, and any other letter to itself.
+// A marking belongs to its host's part, and any other letter to itself. Taking off the paint leaves
+// the same letter for a painted marking as for its host.
 spec fn follows_host(coats: [Coat], declared: Map<Letter, Marking>, letter: Letter) -> Bool {
   if coats.size != letter_count { return false }
   coat = coats[letter]
   marking = declared.get(letter) else return coat.part == letter
-  coat.part == coats[marking.host].part
+  host = coats[marking.host]
+  coat.part == host.part and (marking.finish != :painted or coat.under_paint == host.under_paint)
 }
 
 // Each of these markings lies on the next, and the last on the first.
