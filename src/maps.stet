@@ -106,6 +106,7 @@ pub fn make(drawing: Drawing, scale: Scale) -> Maps {
       layers.is_in_front(chain[0], chain[chain.size - 1])
     }
   } by {
+    // Each claim in the chain carries the order one part further.
     chain_carries_through(layers, drawing.overlaps, chain, chain.size - 1)
   }
 
@@ -148,6 +149,7 @@ pub proof fn paint_keeps_relief(drawing: Drawing, paint: Letter, cells: Grid<Cel
     identical(drawing.without_paint().cells.rows[y], retyped.without_paint().cells.rows[y])
   }
 
+  // With the paint off, the two are the same drawing.
   prove identical(drawing.without_paint(), retyped.without_paint())
 }
 

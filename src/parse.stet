@@ -80,6 +80,9 @@ pub fn parse(text: Str) -> Drawing {
   legend = parse_legend(statements)
   overlaps = parse_overlap_lines(statements, legend)
   prove heading(text) == lines[..grid_at].map(line => line.text)
+
+  // The statements are the heading's lines, less its comments.
+  prove has_typed_hosts(legend.markings.declared, text)
   cells = parse_grid(lines[grid_at + 1..], legend)
   if cells.rows.all(row => row.all(cell => cell is none)) {
     fail lines[grid_at].mistake(:nothing_drawn)
