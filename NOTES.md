@@ -38,6 +38,7 @@ None.
 - Parts and markings share the 26 letters, and each letter is declared at most once.
 - A raised or sunken marking is smoothed as a crease is. So a single letter gets 4/9 of the full
   amount, and a line of them 2/3. It tapers at its part's outline, but not beside a part in front.
+- A marking's slope runs on under a part in front, and past a corner where its part's cells touch.
 - A marking's edge casts a shadow only where it's steeper than the light, as any slope does.
 - Where markings meet, the surface slopes from one's height to the other's, whichever was declared
   first. Sunken markings never cut through their part, however many lie on one another.

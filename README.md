@@ -68,13 +68,20 @@ picture can't be saved.
 
 Proved, from the text of the file to the bytes that are saved, at any scale, whenever the run
 finishes:
-- If a drawing is accepted, its grid and its overlaps are just those that were typed.
-  Outside comments, any "in front of" between two capitals that stand as words counts as one.
-  src/notation.stet says what the text means. That a sound drawing is accepted is only tested.
-- The height map, the normal map and all nine previews have the typed silhouette, pixel for pixel.
+- If a drawing is accepted, its grid, its overlaps and its markings' hosts are just those that were
+  typed. Outside comments, any "in front of" between two capitals that stand as words counts as an
+  overlap, though a capital after a marking's colon counts as its host. src/notation.stet says what
+  the text means. That a sound drawing is accepted is only tested.
+- The height map, the normal map, the colors and all nine previews have the typed silhouette, pixel
+  for pixel.
 - In the height map, a part that's typed as in front is a lighter gray wherever it touches the part
-  behind, even at a corner.
-- Circular claims are always refused, and claims with no circle aren't refused as one. The message
+  behind, even at a corner. That includes the cells of each one's markings, however raised or sunken.
+- Retyping a painted marking's cells in its host's letter leaves the height map, the normal map and
+  the height of a gray just as they were. That's proved of the drawing once it's read. Telling
+  `painted` from `raised` and `sunken` is only tested.
+- Markings that lie in a circle are never accepted, and a circle that's found is a real one, with no
+  other marking in it. Its message, its line and which marking it starts from are only tested.
+- Circular overlaps are always refused, and those with no circle aren't refused as one. The message
   names each part of a real circle, in order, and no other. Reading a part's name, and printing the
   message, are only tested.
 - Each picture is saved under its own name, as a PPM file with its size and its pixels in order.
@@ -93,11 +100,15 @@ that the command prints the right height for a gray, are only tested.
 - Every lifted height has a gray from 1 to 255, and the height map shows that gray.
 
 Only tested:
-- Reading the options, and a part's name, shape, color and puff.
+- Reading the options, a part's name, shape, color and puff, and a marking's name, color and
+  percentage.
 - That a mistake is refused with its line and column, and the wording of the other messages.
 - The shapes: how round, level and smooth they are, where creases fall, that they turn and mirror
   with the drawing, that a part behind doesn't outgrow its room, that nothing across a gap bends
   them, and that the solver settles.
+- Raised and sunken markings: their heights, their slopes, that they never cut through, and that they
+  leave other parts and pieces alone.
+- That color.ppm has each letter's color, and that a marking takes its host's.
 - The normals: their direction, and that their slopes add up to the height map for each shape, at
   several puffs and scales.
 - The previews' colors, light and shadows. The shadows are compared with rays that are followed one
@@ -110,4 +121,5 @@ that each letter in use has a part.
 There's no limit on a grid's size. On four cores the beetle takes 1.5 s at `--scale 32`, and a full
 grid of 512 by 512 letters takes 3 s, or of 1024 by 1024, 30 s. It needs about 120 bytes of memory
 for each pixel of the height map. Each part that's behind another adds to both: a grid of 512 by 512
-with all 26 parts stacked takes 11 s, and 600 bytes for each letter.
+with all 26 parts stacked takes 11 s, and 600 bytes for each letter. Bumps on bumps add time: 25 deep,
+all over a grid of 64 by 64, they take 9 s at `--scale 32`.
