@@ -1,6 +1,5 @@
 // Turns the membrane's bulge at each cell into a smooth surface, and samples that at each pixel.
 // Distances and heights here are in cells, unless a name says otherwise.
-import arrays
 import vectors { Vec3, vec3 }
 import ./drawing { Cell, Drawing, Letter, Part, part_at }
 import ./grid { Grid }
@@ -164,7 +163,11 @@ fn Patch.height(self, part: Part, coats: [Coat], x: F64, y: F64) -> F64 {
   bare = @bare_height(part, x, y)
   if not @has_markings { return bare }
 
-  rises = arrays.map(@letters, row => arrays.map(row, letter => rise(coats[letter].bumps, bare)))
+  var rises: Window = [[0.0; 5]; 5]
+  for row, letters in @letters {
+    for column, letter in letters { rises[row][column] = rise(coats[letter].bumps, bare) }
+  }
+
   bare + @smooth(rises, x, y)
 }
 
