@@ -122,4 +122,4 @@ There's no limit on a grid's size. On four cores the beetle takes 1.5 s at `--sc
 grid of 512 by 512 letters takes 3 s, or of 1024 by 1024, 30 s. It needs about 120 bytes of memory
 for each pixel of the height map. Each part that's behind another adds to both: a grid of 512 by 512
 with all 26 parts stacked takes 11 s, and 600 bytes for each letter. Bumps on bumps add time: 25 deep,
-all over a grid of 64 by 64, they take 9 s at `--scale 32`.
+all over a grid of 64 by 64, they take 7 s at `--scale 32`.
