@@ -1,7 +1,9 @@
 # Notes
 
 ## Open questions about the spec
-None.
+- With `--gray`, what should happen where two overlapping parts both reach 255 at their border? The
+  ticket says to cut at 255 and exit with 0, but then the part in front isn't higher, against rule 2.
+  Cutting the part behind any lower would break rule 9. So for now just those runs are refused.
 
 ## Rules that must always hold
 1. My silhouette stays the same, pixel for pixel, in all four pictures.
@@ -11,10 +13,13 @@ None.
    in that circle. Claims with no circle are never refused as one.
 4. Lifting a part doesn't change its shape, and lifts it no further than it has to go.
 5. Round parts come out round and smooth, flat parts level, and creases where I put them, apart from
-   what I raise or sink on them.
+   what I raise or sink on them. Only the height map's cut at 255, with `--gray`, may flatten one.
 6. The normal map faces the way that the surface does, so the side nearest a light is the bright one.
 7. A drawing with a mistake in it is refused with the place of the mistake, and no file is touched.
 8. Paint never changes the relief.
+9. With `--gray`, a gray stands for the height that I asked for, whatever else is in the drawing. What's
+   too tall is cut off at 255, in the height map alone, and I'm told how many pixels that is.
+10. `--gray` never changes the normal map or the colors.
 
 ## Other rules
 - "In front" carries through. If A is in front of B and B is in front of C, then A is also higher
@@ -25,7 +30,14 @@ None.
 - A letter is lifted as a whole, even if it's drawn in several pieces. So one part can't weave over
   and under another. Give its pieces different letters.
 - A part in front clears the part behind by at least a quarter of a letter's width, or by one gray if
-  that's more.
+  that's more. That goes for a gray that's chosen too, so `--gray` can change how far a part is
+  lifted, and with that its shadow in the previews.
+- With `--gray`, if a part reaches gray 255 where it touches a part in front of it, the run exits with
+  1 and touches no file. The message names both parts, and the first such place in the grid.
+- The value of `--gray` is digits, with a point and one to five more if you like. So `.5`, `2.`, `+2`,
+  `1e2` and `0.500000` are all wrong options.
+- A height of just so many steps of `--gray` gets all of them, so `flat 20%` at `--gray 0.1` is gray 3.
+  A pixel whose gray comes to just 255 isn't too tall.
 - A part behind is never fuller than if it filled all the room under the parts in front of it.
 - A piece whose outline is nearly all behind other parts still curves down gently toward them.
 - A part that's declared but not drawn is allowed, and so is an overlap between parts that never
