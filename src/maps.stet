@@ -1,5 +1,6 @@
 // Makes a drawing's pictures. The claims here tie the finished pictures to the drawing.
 import ./drawing { Cell, Drawing, Letter, part_at }
+import ./gray { GrayHeight }
 import ./grid { Grid }
 import ./layers {
   Circle, Layers, arrange, chain_carries_through, is_chain, has_no_repeats, is_circle,
@@ -16,6 +17,7 @@ pub data Maps {
   preview: Picture,
   color: Picture,
   pixels_per_gray: F64,
+  too_tall: Int,  // How many pixels of the height map are cut off at 255.
 }
 
 spec fn letter_at(drawing: Drawing, scale: Scale, x: Int, y: Int) -> Letter? {
@@ -75,8 +77,9 @@ pub spec fn is_faithful(pictures: Maps, drawing: Drawing, scale: Scale) -> Bool 
     }
 }
 
-// Fails with a `layers.Circle` if the drawing's overlaps have one.
-pub fn make(drawing: Drawing, scale: Scale) -> Maps {
+// With no `gray`, the grays are fitted to the drawing. Fails with a `layers.Circle` if the
+// drawing's overlaps have one.
+pub fn make(drawing: Drawing, scale: Scale, gray: GrayHeight? = none) -> Maps {
   claim fails == (arrange(drawing.overlaps) fails)
   claim if fails Circle(circle) {
     is_circle(circle.parts, drawing.overlaps) and has_no_repeats(circle.parts)
@@ -94,10 +97,10 @@ pub fn make(drawing: Drawing, scale: Scale) -> Maps {
   // These depend only on what's under the paint.
   claim if succeeds {
     order = arrange(drawing.overlaps)
-    under = Relief.new(unpainted_surface(drawing, order, scale), order)
+    under = relief_of(unpainted_surface(drawing, order, scale), order, scale, gray)
     identical(result.height, height_map(under))
       and identical(result.normal, normal_map(under))
-      and identical(result.pixels_per_gray, under.cells_per_gray() * F64(scale))
+      and identical(result.pixels_per_gray, under.pixels_per_gray(scale))
   }
 
   layers = arrange(drawing.overlaps)
@@ -110,14 +113,20 @@ pub fn make(drawing: Drawing, scale: Scale) -> Maps {
     chain_carries_through(layers, drawing.overlaps, chain, chain.size - 1)
   }
 
-  relief = Relief.new(unpainted_surface(drawing, layers, scale), layers)
+  relief = relief_of(unpainted_surface(drawing, layers, scale), layers, scale, gray)
   Maps {
     height: height_map(relief),
     normal: normal_map(relief),
     preview: preview.sheet(drawing, relief, scale),
     color: color_map(drawing, scale),
-    pixels_per_gray: relief.cells_per_gray() * F64(scale),
+    pixels_per_gray: relief.pixels_per_gray(scale),
+    too_tall: relief.count_too_tall(),
   }
+}
+
+fn relief_of(take texels: Grid<Texel?>, layers: Layers, scale: Scale, gray: GrayHeight?) -> Relief {
+  chosen = gray else return Relief.new(texels, layers)
+  Relief.with_gray(texels, layers, chosen, scale)
 }
 
 // `after` is `before` with each cell of one letter retyped in another, small or capital as it was.
@@ -169,12 +178,10 @@ fn height_map(relief: Relief) -> Picture {
   // Each pixel is a pure gray, and the lifted surface there is within that gray's band of heights.
   claim result.width == relief.texels.width and result.height == relief.texels.height
   claim every y in 0..result.height, x in 0..result.width {
-    if relief.texels.at(x, y) is some(texel) {
+    if relief.texels.at(x, y) is some(texel) and relief.ruler is :fitted(step) {
       [red, green, blue] = result.at(x, y)
-      top = red * relief.units_per_gray
-      green == red
-        and blue == red
-        and top - relief.units_per_gray <= relief.lifts.height_of(texel) < top
+      top = red * step
+      green == red and blue == red and top - step <= relief.lifts.height_of(texel) < top
     }
   }
 

@@ -209,3 +209,59 @@ test "markings keep the silhouette, and share their parts' overlaps" (
     }
   }
 }
+
+fn gray_height(text: Str) -> GrayHeight { GrayHeight.read(text) else panic("that's a height") }
+
+test "a plate has the gray that was asked for, whatever is beside it" {
+  beside = each(".", "A")
+  (scale, height, expected) =
+    each((1, "0.03", 34), (4, "0.1", 41), (4, "0.10001", 40), (3, "0.12", 26), (1, "1000", 1))
+  text = typed("P: flat\nA: round 1000%", 15, 7, (x, _) => {
+    if x < 7 { "P" } else if x == 7 { "." } else { beside }
+  })
+
+  pictures = make(parse(text), scale, gray_height(height))
+  expect pictures.height.at(7 * scale / 2, 7 * scale / 2) == [u8(expected); 3]
+  expect pictures.pixels_per_gray == height.to_float()
+}
+
+test "a pixel is too tall only above 255" {
+  plate = parse(typed("P: flat", 7, 7, (_, _) => "P"))
+
+  // The plate is 253.8, 254.5 and 255.1 steps high.
+  (height, expected, is_cut) =
+    each(("0.00394", 254, false), ("0.00393", 255, false), ("0.00392", 255, true))
+  pictures = make(plate, 1, gray_height(height))
+  expect pictures.height.at(3, 3)[0] == expected
+  expect (pictures.too_tall > 0) == is_cut
+}
+
+test "a tall shell is cut off flat, in the height map alone" {
+  ball = disc("round", 8)
+  fitted = make(ball, 2)
+  whole = make(ball, 2, gray_height("0.1"))
+  cut = make(ball, 2, gray_height("0.05"))
+  expect fitted.too_tall == 0 and whole.too_tall == 0
+  expect cut.preview.rows == fitted.preview.rows and cut.normal.rows == fitted.normal.rows
+
+  // Half the height of a gray splits each gray in two, so 129 and up would be past 255.
+  var surely_cut = 0, at_top = 0
+  for y, row in whole.height.rows {
+    for x, pixel in row {
+      (coarse, fine) = (Int(pixel[0]), Int(cut.height.at(x, y)[0]))
+      expect min(2 * coarse - 1, 255) <= fine <= 2 * coarse
+      if coarse > 128 { surely_cut += 1 }
+      if fine == 255 { at_top += 1 }
+    }
+  }
+
+  expect 0 < surely_cut <= cut.too_tall <= at_top
+}
+
+test "a part in front is one gray clear, however coarse the grays are" {
+  parts = List.filled_by(25, i => "{capital(i)}: flat\n{capital(i)} in front of {capital(i + 1)}")
+  text = typed("{parts.join("\n")}\nZ: flat", 26, 1, (x, _) => "{capital(x)}")
+  scale: Scale = each(1, 3)
+  stairs = make(parse(text), scale, gray_height(each("100", "333.33333", "1000"))).height
+  for x in 0..26 { expect stairs.at(x * scale, 0)[0] == 26 - x }
+}

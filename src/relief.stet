@@ -1,22 +1,28 @@
-// The surface with its parts lifted into order, and fitted to the 255 grays of a height map.
+// The surface with its parts lifted into order, and measured in the 255 grays of a height map.
+import ./gray { GrayHeight, Pixels }
 import ./grid { Grid }
 import ./layers { Layers }
 import ./lift { Lifts, is_clear, is_no_higher, lift, touch }
-import ./surface { Texel, units_per_cell }
+import ./surface { Scale, Texel, units_per_cell }
 
 const gray_count = 255  // Black is kept for the background.
 const least_gap = units_per_cell / 4
 
 type Step = Int where it > 0
 
+// How much height one gray stands for.
+pub type Ruler =
+  | fitted(Step)               // The fewest units that give every height a gray.
+  | chosen(GrayHeight, Scale)  // The pixels that the artist asked for.
+
 pub type Relief {
   pub readonly texels: Grid<Texel?>,
   pub readonly lifts: Lifts,
-  pub readonly units_per_gray: Step,
+  pub readonly ruler: Ruler,
 }
 
 // A quarter of a letter's width, or one gray if that's more.
-spec fn clearance(relief: Relief) -> Int { max(units_per_cell / 4, relief.units_per_gray) }
+spec fn clearance(relief: Relief) -> Int { max(units_per_cell / 4, relief.ruler.units_per_gray()) }
 
 spec fn fits(texels: Grid<Texel?>, lifts: Lifts, ceiling: Int) -> Bool {
   every row in texels.rows, pixel in row {
@@ -46,9 +52,9 @@ pub fn Relief.new(take texels: Grid<Texel?>, layers: Layers) -> Relief {
   }
 
   // Every height has a gray, and the grays are as fine as that allows.
-  claim fits(result.texels, result.lifts, 255 * result.units_per_gray - 1)
-  claim result.units_per_gray == 1
-    or not fits(result.texels, result.lifts, 255 * (result.units_per_gray - 1) - 1)
+  claim result.ruler is :fitted(step)
+    and fits(result.texels, result.lifts, 255 * step - 1)
+    and (step == 1 or not fits(result.texels, result.lifts, 255 * (step - 1) - 1))
 
   // A gap of less than one gray could be rounded away, but widening it makes the relief taller, and
   // so each gray deeper. This soon settles, since at most 25 gaps are stacked in the 255 grays.
@@ -61,9 +67,23 @@ pub fn Relief.new(take texels: Grid<Texel?>, layers: Layers) -> Relief {
 
     lifts = lift(texels, layers, gap)
     units_per_gray = highest_point(texels, lifts) / gray_count + 1
-    if units_per_gray <= gap { return Relief { texels, lifts, units_per_gray } }
+    if units_per_gray <= gap {
+      return Relief { texels, lifts, ruler: :fitted(units_per_gray) }
+    }
+
     gap = units_per_gray
   }
+}
+
+pub fn Relief.with_gray(
+  take texels: Grid<Texel?>,
+  layers: Layers,
+  gray: GrayHeight,
+  scale: Scale,
+) -> Relief {
+  ruler = Ruler.chosen(gray, scale)
+  lifts = lift(texels, layers, max(least_gap, ruler.units_per_gray()))
+  Relief { texels, lifts, ruler }
 }
 
 fn highest_point(texels: Grid<Texel?>, lifts: Lifts) -> Size {
@@ -81,6 +101,34 @@ fn highest_point(texels: Grid<Texel?>, lifts: Lifts) -> Size {
 }
 
 // Returns the gray of one of this relief's texels, from 1 to 255.
-pub fn Relief.gray_of(self, texel: Texel) -> Int { 1 + @lifts.height_of(texel) / @units_per_gray }
+pub fn Relief.gray_of(self, texel: Texel) -> Int { min(@uncut_gray_of(texel), gray_count) }
 
-pub fn Relief.cells_per_gray(self) -> F64 { F64(@units_per_gray) / F64(units_per_cell) }
+fn Relief.uncut_gray_of(self, texel: Texel) -> Int {
+  height = @lifts.height_of(texel)
+  1 + match @ruler {
+    :fitted(step) => height / step
+    :chosen(gray, scale) => height * scale * Pixels(1).units / (units_per_cell * gray.pixels.units)
+  }
+}
+
+// Returns how many pixels are cut off at the top gray.
+pub fn Relief.count_too_tall(self) -> Int {
+  @texels.rows.sum(row => {
+    row.count(pixel => pixel is some(texel) and @uncut_gray_of(texel) > gray_count)
+  })
+}
+
+// Returns a rise that's sure to reach the next gray.
+fn Ruler.units_per_gray(self) -> Int {
+  match self {
+    :fitted(step) => step
+    :chosen(gray, scale) => (units_per_cell * gray.pixels.units).ceil_div(scale * Pixels(1).units)
+  }
+}
+
+pub fn Relief.pixels_per_gray(self, scale: Scale) -> F64 {
+  match @ruler {
+    :fitted(step) => F64(step) / F64(units_per_cell) * F64(scale)
+    :chosen(gray, _) => F64(gray.pixels)
+  }
+}
