@@ -11,6 +11,7 @@ import ./maps { Maps, is_faithful }
 import ./notation { is_read_from }
 import ./parse { parse }
 import ./ppm
+import ./relief { LostOverlap }
 import ./surface { Scale }
 
 // Puffs up a flat drawing, and saves the maps that light it.
@@ -60,6 +61,12 @@ proof fn joins_labels(labels: [[u8]], drawing: Drawing, parts: [Letter]) {
   if parts.size > 0 {
     joins_labels(labels[..parts.size], drawing, parts[..parts.size - 1])
   }
+}
+
+fn describe_lost_overlap(drawing: Drawing, lost: LostOverlap, scale: Scale) -> Text {
+  "{drawing.label(lost.front)} can't be shown in front of {drawing.label(lost.back)}, "
+    + "which reaches gray 255 at row {lost.y / scale + 1}, column {lost.x / scale + 1} of the grid, "
+    + "so choose a larger --gray"
 }
 
 fn path_in(folder: Path, name: Str) -> Path { "{folder}/{name}" }
@@ -127,15 +134,20 @@ fn run(options: Options) {
     any io.read_text(_, _) returned text { is_read_from(drawing, text) }
   }
 
-  claim every maps.make(drawing, _) failed circle {
-    fails :refused(message) and names_circle(message, drawing, circle.parts)
+  claim every maps.make(drawing, _) failed reason {
+    if reason is Circle(circle) {
+      fails :refused(message) and names_circle(message, drawing, circle.parts)
+    }
   }
 
   input = options.drawing.path()
   text = io.read_text(input) catch e { fail Failure.cannot_start("{e}") }
   drawing = parse(text) catch mistake { fail Failure.refused(mistake.message()) }
-  pictures = maps.make(drawing, options.scale) catch circle {
-    fail Failure.refused(describe_circle(drawing, circle))
+  pictures = maps.make(drawing, options.scale) catch e {
+    fail Failure.refused(match e {
+      Circle(circle) => describe_circle(drawing, circle)
+      LostOverlap(lost) => describe_lost_overlap(drawing, lost, options.scale)
+    })
   }
 
   save(pictures, options.folder.path(), input) catch io.Error(e) { fail Failure.cannot_save("{e}") }

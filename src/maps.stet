@@ -8,7 +8,7 @@ import ./layers {
 import ./lift { touch }
 import ./ppm { Picture, black }
 import ./preview { gutter }
-import ./relief { Relief }
+import ./relief { LostOverlap, Relief }
 import ./surface { Scale, Texel }
 
 pub data Maps {
@@ -78,9 +78,10 @@ pub spec fn is_faithful(pictures: Maps, drawing: Drawing, scale: Scale) -> Bool 
 }
 
 // With no `gray`, the grays are fitted to the drawing. Fails with a `layers.Circle` if the
-// drawing's overlaps have one.
+// drawing's overlaps have one, and with a `LostOverlap` if the cut at 255 would hide one of them.
 pub fn make(drawing: Drawing, scale: Scale, gray: GrayHeight? = none) -> Maps {
-  claim fails == (arrange(drawing.overlaps) fails)
+  claim (fails Circle(_)) == (arrange(drawing.overlaps) fails)
+  claim if gray is none { fails == (arrange(drawing.overlaps) fails) }
   claim if fails Circle(circle) {
     is_circle(circle.parts, drawing.overlaps) and has_no_repeats(circle.parts)
   }
@@ -114,6 +115,7 @@ pub fn make(drawing: Drawing, scale: Scale, gray: GrayHeight? = none) -> Maps {
   }
 
   relief = relief_of(unpainted_surface(drawing, layers, scale), layers, scale, gray)
+  if relief.first_lost_overlap(layers) is some(lost) { fail lost }
   Maps {
     height: height_map(relief),
     normal: normal_map(relief),

@@ -265,3 +265,63 @@ test "a part in front is one gray clear, however coarse the grays are" {
   stairs = make(parse(text), scale, gray_height(each("100", "333.33333", "1000"))).height
   for x in 0..26 { expect stairs.at(x * scale, 0)[0] == 26 - x }
 }
+
+test "an overlap is lost only once the part behind reaches 255 at the border" {
+  text = typed("A: flat\nB: flat\nA in front of B", 12, 9, (x, y) => {
+    if 4 <= x < 8 and y == 4 { "A" } else { "B" }
+  })
+
+  // B is 253.8 steps high, and then 254.5.
+  kept = make(parse(text), 1, gray_height("0.00394"))
+  expect kept.height.at(4, 3)[0] == 254 and kept.height.at(4, 4)[0] == 255 and kept.too_tall == 4
+  expect make(parse(text), 1, gray_height("0.00393")) fails LostOverlap { front: 0, back: 1, .. }
+}
+
+test "an overlap can be lost at a corner, through a chain, or under a marking" {
+  heading = "A: flat\nB: flat\nC: flat\nM: raised on C\nA in front of B\nB in front of C"
+  drawing = parse("{heading}\ngrid\n{each("A.\n.C", ".A\n.C", "AA\nAM")}")
+  expect make(drawing, 1, gray_height("0.001")) fails LostOverlap { front: 0, back: 2, x: 1, y: 1 }
+}
+
+test "parts with no overlap between them may both be cut off where they meet" {
+  cut = make(parse("A: flat\nB: flat\ngrid\nAB"), 1, gray_height("0.001"))
+  expect cut.height.rows == [[[255; 3], [255; 3]]] and cut.too_tall == 2
+}
+
+// With these, a doodle may be cut off everywhere, in places or nowhere, or be under one gray.
+const sample_heights = ["0.00001", "0.003", "0.01", "0.03", "0.25", "2", "1000"]
+type SampleHeight = Int where 0 <= it < 7
+
+test "a chosen gray keeps the silhouette, the order, the normals and the colors" (
+  marked: MarkedDoodle,
+  scale: SmallScale,
+  choice: SampleHeight,
+) {
+  (heading, grid) = marked.halves()
+  rows = grid.upper_ascii().lines().map(line => "{line}")
+  drawing = parse(heading + grid)
+  fitted = make(drawing, scale)
+  chosen = make(drawing, scale, gray_height(sample_heights[choice])) catch LostOverlap(lost) {
+    // The part behind is really there, and the grays are too fine for the whole drawing.
+    expect marked.part(Int(rows[lost.y / scale][lost.x / scale]) - 'A') == lost.back
+    expect F64(gray_height(sample_heights[choice]).pixels) < fitted.pixels_per_gray * 1.01
+    return
+  }
+
+  expect chosen.normal.rows == fitted.normal.rows and chosen.color.rows == fitted.color.rows
+  heights = chosen.height
+  for y in 0..heights.height {
+    for x in 0..heights.width {
+      here = Int(rows[y / scale][x / scale])
+      expect (heights.at(x, y) == black) == (here == '.')
+      for step in 0..9 {
+        (u, v) = (x + step % 3 - 1, y + step / 3 - 1)
+        if not heights.has(u, v) { continue }
+        there = Int(rows[v / scale][u / scale])
+        if marked.doodle.overlaps().has((marked.part(here - 'A'), marked.part(there - 'A'))) {
+          expect heights.at(x, y)[0] > heights.at(u, v)[0]
+        }
+      }
+    }
+  }
+}

@@ -1,4 +1,5 @@
 // The surface with its parts lifted into order, and measured in the 255 grays of a height map.
+import ./drawing { Letter }
 import ./gray { GrayHeight, Pixels }
 import ./grid { Grid }
 import ./layers { Layers }
@@ -116,6 +117,38 @@ pub fn Relief.count_too_tall(self) -> Int {
   @texels.rows.sum(row => {
     row.count(pixel => pixel is some(texel) and @uncut_gray_of(texel) > gray_count)
   })
+}
+
+// The part behind has the top gray at this pixel, so the part in front that touches it can't be
+// shown any higher.
+pub data LostOverlap { front: Letter, back: Letter, x: Int, y: Int }
+
+pub fn Relief.first_lost_overlap(self, layers: Layers) -> LostOverlap? {
+  for y in 0..@texels.height {
+    for x in 0..@texels.width {
+      back = @texels.at(x, y) else continue
+      if @gray_of(back) == gray_count and @front_beside(layers, back.letter, x, y) is some(front) {
+        return LostOverlap { front, back: back.letter, x, y }
+      }
+    }
+  }
+
+  none
+}
+
+// Finds a part that's in front of `back`, and touches this pixel.
+fn Relief.front_beside(self, layers: Layers, back: Letter, x: Int, y: Int) -> Letter? {
+  for v in y - 1..y + 2 {
+    for u in x - 1..x + 2 {
+      if @texels.has(u, v)
+          and @texels.at(u, v) is some(texel)
+          and layers.is_in_front(texel.letter, back) {
+        return texel.letter
+      }
+    }
+  }
+
+  none
 }
 
 // Returns a rise that's sure to reach the next gray.
