@@ -1,4 +1,4 @@
-// puff DRAWING FOLDER [--scale N]
+// puff DRAWING FOLDER [--scale N] [--gray H]
 //
 // Exits with 1 if the drawing is refused, with 2 for a wrong option or an unreadable file, and with
 // 3 if a picture can't be saved.
@@ -6,6 +6,7 @@ import cli
 import io
 import system
 import ./drawing { Drawing, Letter, label_of }
+import ./gray { GrayHeight }
 import ./layers { Circle }
 import ./maps { Maps, is_faithful }
 import ./notation { is_read_from }
@@ -19,10 +20,11 @@ data Options {
   drawing: cli.File,  // a text file, with a list of parts and a grid of their letters
   folder: cli.File,   // where to save the pictures
   scale: Scale = 1,   // make each letter N by N pixels
+  gray: GrayHeight?,  // make each gray H pixels of height, and cut off what's above 255
 }
 
 Options is cli.Cli {
-  drawing as "DRAWING", folder as "FOLDER", scale as "-s --scale"
+  drawing as "DRAWING", folder as "FOLDER", scale as "-s --scale", gray as "--gray H"
 }
 
 // Files are only changed by `save`, and only when `run` has accepted the drawing.
@@ -130,11 +132,11 @@ fn run(options: Options) {
   }
 
   // A circle in the typed overlaps is refused with a message that names its parts.
-  claim before maps.make(drawing, _) {
+  claim before maps.make(drawing, _, _) {
     any io.read_text(_, _) returned text { is_read_from(drawing, text) }
   }
 
-  claim every maps.make(drawing, _) failed reason {
+  claim every maps.make(drawing, _, _) failed reason {
     if reason is Circle(circle) {
       fails :refused(message) and names_circle(message, drawing, circle.parts)
     }
@@ -143,7 +145,7 @@ fn run(options: Options) {
   input = options.drawing.path()
   text = io.read_text(input) catch e { fail Failure.cannot_start("{e}") }
   drawing = parse(text) catch mistake { fail Failure.refused(mistake.message()) }
-  pictures = maps.make(drawing, options.scale) catch e {
+  pictures = maps.make(drawing, options.scale, options.gray) catch e {
     fail Failure.refused(match e {
       Circle(circle) => describe_circle(drawing, circle)
       LostOverlap(lost) => describe_lost_overlap(drawing, lost, options.scale)
@@ -153,6 +155,9 @@ fn run(options: Options) {
   save(pictures, options.folder.path(), input) catch io.Error(e) { fail Failure.cannot_save("{e}") }
   size = "{pictures.height.width} by {pictures.height.height} pixels"
   Console.print("{size}, with {pictures.pixels_per_gray.to_fixed(5)} pixels of height to a gray")
+  if pictures.too_tall > 0 {
+    Console.print("pixels too tall for the grays: {pictures.too_tall}")
+  }
 }
 
 fn report_error(exit_code: u8, message: Str) -> u8 {

@@ -224,3 +224,59 @@ test "a mistake with a marking is refused with its line, and nothing is saved" w
     expect picture_names.all(name => read_file_bytes("out/{name}") is none)
   })
 }
+
+// Returns the gray of a pixel in out/height.ppm, given the picture's size.
+fn saved_gray(width: Int, height: Int, x: Int, y: Int) -> Int {
+  file = read_file_bytes("out/height.ppm") else panic("the height map was saved")
+  file[file.size - 3 * width * height + 3 * (width * y + x)]
+}
+
+test "with --gray, a plate is the same gray alone and beside a ball" with scenarios {
+  (header, row) =
+    each(("P plate: flat", "PPPPPPP\n"), ("P plate: flat\nA ball: round", "PPPPPPP.AAAAAAA\n"))
+  width = row.size - 1
+  with_drawing("{header}\ngrid\n{row.repeat(7)}", () => {
+    stdout = "{width} by 7 pixels, with 0.03000 pixels of height to a gray\n"
+    expect run_command("in out --gray 0.03") == CommandResult { stdout }
+    expect saved_gray(width, 7, 3, 3) == 34
+  })
+}
+
+test "the pixels that are too tall are counted, if there are any" with scenarios {
+  (options, size, gray, second_line) = each(
+    ("--gray 0.0135", 13, "0.01350", "pixels too tall for the grays: 9\n"),
+    ("--scale 4 --gray 0.055", 52, "0.05500", ""),
+    ("--gray 0.052 --scale 4", 52, "0.05200", "pixels too tall for the grays: 320\n"),
+    ("--gray=1000", 13, "1000.00000", ""),
+    ("--gray 0.00001", 13, "0.00001", "pixels too tall for the grays: 169\n"),
+  )
+  with_drawing(rings("P plate: flat 300%\nB boss: raised on P", "BBBPPPP"), () => {
+    stdout = "{size} by {size} pixels, with {gray} pixels of height to a gray\n{second_line}"
+    expect run_command("in out {options}") == CommandResult { stdout }
+  })
+}
+
+const winged = "W wings: round\nH head: round\nW in front of H\ngrid\n.HHH.\nWWWWW\nWWWWW\n.WWW."
+
+test "an overlap is kept with --gray, or else refused with no file touched" with scenarios {
+  with_drawing(winged, () => {
+    stdout = "20 by 16 pixels, with 0.05000 pixels of height to a gray\n"
+    expect run_command("in out --scale 4 --gray 0.05") == CommandResult { stdout }
+    for x in 4..16 { expect saved_gray(20, 16, x, 4) > saved_gray(20, 16, x, 3) }
+
+    earlier = picture_names.map(name => read_file_bytes("out/{name}"))
+    stderr = "puff: in: W (wings) can't be shown in front of H (head), which reaches gray 255 at "
+      + "row 1, column 2 of the grid, so choose a larger --gray\n"
+    expect run_command("in out --scale 3 --gray 0.001") == CommandResult { exit_code: 1, stderr }
+    expect picture_names.map(name => read_file_bytes("out/{name}")) == earlier
+  })
+}
+
+test "a wrong --gray is named, and nothing is saved" with scenarios {
+  value = each("0", "0.123456", "1000.00001", "-1", "1e2", "tall", "")
+  with_drawing(pebble, () => {
+    refused = run_command("in out --gray {value}")
+    expect refused.exit_code == 2 and refused.stdout == "" and refused.stderr.contains("--gray")
+    expect picture_names.all(name => read_file_bytes("out/{name}") is none)
+  })
+}
