@@ -325,3 +325,22 @@ test "a chosen gray keeps the silhouette, the order, the normals and the colors"
     }
   }
 }
+
+test "a height of just so many steps gets all of them, and one a hair less doesn't" {
+  percent = each(1..=254)
+  plate = parse(typed("P: flat {percent}%", 7, 7, (_, _) => "P"))
+  for (scale, just, over) in [(1, "0.01", "0.01001"), (3, "0.03", "0.03001")] {
+    middle = 7 * scale / 2
+    expect make(plate, scale, gray_height(just)).height.at(middle, middle)[0] == percent + 1
+    expect make(plate, scale, gray_height(over)).height.at(middle, middle)[0] == percent
+  }
+}
+
+test "raised and sunken markings count toward a chosen gray" {
+  (marking, expected) = each(("raised on P 40%", 49), ("sunken on P 60%", 29), ("painted on P", 41))
+  text = typed("P: flat\nM: {marking}", 13, 13, (x, y) => {
+    if 4 <= x <= 8 and 4 <= y <= 8 { "M" } else { "P" }
+  })
+
+  expect make(parse(text), 4, gray_height("0.1")).height.at(26, 26)[0] == expected
+}

@@ -4,7 +4,7 @@ import ./gray { GrayHeight, Pixels }
 import ./grid { Grid }
 import ./layers { Layers }
 import ./lift { Lifts, is_clear, is_no_higher, lift, touch }
-import ./surface { Scale, Texel, units_per_cell }
+import ./surface { Scale, Texel, grains_per_unit, units_per_cell }
 
 const gray_count = 255  // Black is kept for the background.
 const least_gap = units_per_cell / 4
@@ -108,7 +108,10 @@ fn Relief.uncut_gray_of(self, texel: Texel) -> Int {
   height = @lifts.height_of(texel)
   1 + match @ruler {
     :fitted(step) => height / step
-    :chosen(gray, scale) => height * scale * Pixels(1).units / (units_per_cell * gray.pixels.units)
+    :chosen(gray, scale) => {
+      grains: Size = height * grains_per_unit + texel.leftover
+      grains * scale / in_grains(gray)
+    }
   }
 }
 
@@ -151,12 +154,17 @@ fn Relief.front_beside(self, layers: Layers, back: Letter, x: Int, y: Int) -> Le
   none
 }
 
-// Returns a rise that's sure to reach the next gray.
+// Returns a rise that's sure to reach the next gray. Two pixels' leftovers may take back one unit.
 fn Ruler.units_per_gray(self) -> Int {
   match self {
     :fitted(step) => step
-    :chosen(gray, scale) => (units_per_cell * gray.pixels.units).ceil_div(scale * Pixels(1).units)
+    :chosen(gray, scale) => in_grains(gray).ceil_div(scale * grains_per_unit) + 1
   }
+}
+
+// Returns the height of a gray at a scale of 1. There are enough grains for that to be exact.
+fn in_grains(gray: GrayHeight) -> Int {
+  gray.pixels.units * units_per_cell * grains_per_unit / Pixels(1).units
 }
 
 pub fn Relief.pixels_per_gray(self, scale: Scale) -> F64 {
