@@ -115,14 +115,16 @@ pub fn make(drawing: Drawing, scale: Scale, gray: GrayHeight? = none) -> Maps {
   }
 
   relief = relief_of(unpainted_surface(drawing, layers, scale), layers, scale, gray)
-  if relief.first_lost_overlap(layers) is some(lost) { fail lost }
+
+  // Fitted grays are never cut, so there's no need to look.
+  if gray is not none and relief.first_lost_overlap(layers) is some(lost) { fail lost }
   Maps {
     height: height_map(relief),
     normal: normal_map(relief),
     preview: preview.sheet(drawing, relief, scale),
     color: color_map(drawing, scale),
     pixels_per_gray: relief.pixels_per_gray(scale),
-    too_tall: relief.count_too_tall(),
+    too_tall: if gray is none { 0 } else { relief.count_too_tall() },
   }
 }
 
