@@ -131,6 +131,12 @@ fn run(options: Options) {
       }
   }
 
+  // The pictures are made with the gray that was asked for.
+  claim before maps.make(_, scale, gray) { scale == options.scale and gray == options.gray }
+  claim before save(pictures, _, _) {
+    any maps.make(_, _, _) returned made { identical(made, pictures) }
+  }
+
   // A circle in the typed overlaps is refused with a message that names its parts.
   claim before maps.make(drawing, _, _) {
     any io.read_text(_, _) returned text { is_read_from(drawing, text) }

@@ -8,7 +8,7 @@ import ./layers {
 import ./lift { touch }
 import ./ppm { Picture, black }
 import ./preview { gutter }
-import ./relief { LostOverlap, Relief }
+import ./relief { LostOverlap, Relief, is_lost, reaches }
 import ./surface { Scale, Texel }
 
 pub data Maps {
@@ -95,14 +95,23 @@ pub fn make(drawing: Drawing, scale: Scale, gray: GrayHeight? = none) -> Maps {
     }
   }
 
+  // Nothing is refused but an overlap that the cut would really hide.
+  claim if fails LostOverlap(lost) {
+    order = arrange(drawing.overlaps)
+    is_lost(lost, relief_of(unpainted_surface(drawing, order, scale), order, scale, gray), order)
+  }
+
   // These depend only on what's under the paint.
   claim if succeeds {
     order = arrange(drawing.overlaps)
     under = relief_of(unpainted_surface(drawing, order, scale), order, scale, gray)
     identical(result.height, height_map(under))
-      and identical(result.normal, normal_map(under))
+      and identical(result.normal, normal_map(unpainted_surface(drawing, order, scale)))
       and identical(result.pixels_per_gray, under.pixels_per_gray(scale))
+      and result.too_tall == if gray is none { 0 } else { under.count_too_tall() }
   }
+
+  claim if succeeds { identical(result.color, color_map(drawing, scale)) }
 
   layers = arrange(drawing.overlaps)
   prove every chain: List<Letter> {
@@ -120,7 +129,7 @@ pub fn make(drawing: Drawing, scale: Scale, gray: GrayHeight? = none) -> Maps {
   if gray is not none and relief.first_lost_overlap(layers) is some(lost) { fail lost }
   Maps {
     height: height_map(relief),
-    normal: normal_map(relief),
+    normal: normal_map(relief.texels),
     preview: preview.sheet(drawing, relief, scale),
     color: color_map(drawing, scale),
     pixels_per_gray: relief.pixels_per_gray(scale),
@@ -129,6 +138,12 @@ pub fn make(drawing: Drawing, scale: Scale, gray: GrayHeight? = none) -> Maps {
 }
 
 fn relief_of(take texels: Grid<Texel?>, layers: Layers, scale: Scale, gray: GrayHeight?) -> Relief {
+  claim if gray is some(chosen) {
+    result.ruler == :chosen(chosen, scale)
+  } else {
+    result.ruler is :fitted(_)
+  }
+
   chosen = gray else return Relief.new(texels, layers)
   Relief.with_gray(texels, layers, chosen, scale)
 }
@@ -146,13 +161,19 @@ spec fn is_retyped(after: Grid<Cell?>, before: Grid<Cell?>, from: Letter, to: Le
     }
 }
 
-pub proof fn paint_keeps_relief(drawing: Drawing, paint: Letter, cells: Grid<Cell?>, scale: Scale) {
+pub proof fn paint_keeps_relief(
+  drawing: Drawing,
+  paint: Letter,
+  cells: Grid<Cell?>,
+  scale: Scale,
+  gray: GrayHeight?,
+) {
   require drawing.markings.declared.get(paint) is some(marking)
     and marking.finish == :painted
     and is_retyped(cells, drawing.cells, paint, marking.host)
 
   spec retyped = Drawing { ..drawing, cells }
-  claim if make(drawing, scale) returns painted and make(retyped, scale) returns plain {
+  claim if make(drawing, scale, gray) returns painted and make(retyped, scale, gray) returns plain {
     identical(painted.height, plain.height)
       and identical(painted.normal, plain.normal)
       and identical(painted.pixels_per_gray, plain.pixels_per_gray)
@@ -164,6 +185,12 @@ pub proof fn paint_keeps_relief(drawing: Drawing, paint: Letter, cells: Grid<Cel
 
   // With the paint off, the two are the same drawing.
   prove identical(drawing.without_paint(), retyped.without_paint())
+}
+
+pub proof fn gray_keeps_normals_and_colors(drawing: Drawing, scale: Scale, gray: GrayHeight) {
+  claim if make(drawing, scale) returns fitted and make(drawing, scale, gray) returns chosen {
+    identical(chosen.normal, fitted.normal) and identical(chosen.color, fitted.color)
+  }
 }
 
 fn unpainted_surface(drawing: Drawing, layers: Layers, scale: Scale) -> Grid<Texel?> {
@@ -189,6 +216,17 @@ fn height_map(relief: Relief) -> Picture {
     }
   }
 
+  // A chosen gray is 1 more than the whole steps in the pixel's own height, up to 255.
+  claim every y in 0..result.height, x in 0..result.width {
+    if relief.texels.at(x, y) is some(texel) and relief.ruler is :chosen(gray, scale) {
+      [red, green, blue] = result.at(x, y)
+      green == red
+        and blue == red
+        and reaches(relief.lifts, texel, Int(red) - 1, gray, scale)
+        and (red == 255 or not reaches(relief.lifts, texel, red, gray, scale))
+    }
+  }
+
   Grid.filled_by(relief.texels.width, relief.texels.height, (x, y) => {
     texel = relief.texels.at(x, y) else return black
     [u8(relief.gray_of(texel)); 3]
@@ -196,9 +234,9 @@ fn height_map(relief: Relief) -> Picture {
 }
 
 // Red is how far the surface faces right, green up and blue the viewer, as OpenGL has them.
-fn normal_map(relief: Relief) -> Picture {
-  Grid.filled_by(relief.texels.width, relief.texels.height, (x, y) => {
-    texel = relief.texels.at(x, y) else return black
+fn normal_map(texels: Grid<Texel?>) -> Picture {
+  Grid.filled_by(texels.width, texels.height, (x, y) => {
+    texel = texels.at(x, y) else return black
 
     // A relief never faces away from the viewer, so blue is at least 128, and the pixel isn't
     // black.

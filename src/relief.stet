@@ -21,6 +21,7 @@ pub type Relief {
   pub readonly lifts: Lifts,
   pub readonly ruler: Ruler,
 }
+  claim if @ruler is :fitted(step) { fits(@texels, @lifts, 255 * step - 1) }
 
 // A quarter of a letter's width, or one gray if that's more.
 spec fn clearance(relief: Relief) -> Int { max(units_per_cell / 4, relief.ruler.units_per_gray()) }
@@ -29,6 +30,19 @@ spec fn fits(texels: Grid<Texel?>, lifts: Lifts, ceiling: Int) -> Bool {
   every row in texels.rows, pixel in row {
     if pixel is some(texel) { lifts.height_of(texel) <= ceiling }
   }
+}
+
+// The lifted texel stands at least this many steps of `gray` above the ground. Each side is a
+// number of pixels, multiplied out so that nothing is rounded.
+pub spec fn reaches(
+  lifts: Lifts,
+  texel: Texel,
+  steps: Int,
+  gray: GrayHeight,
+  scale: Scale,
+) -> Bool {
+  (lifts.height_of(texel) * grains_per_unit + texel.leftover) * scale * 100_000
+    >= steps * gray.pixels.units * units_per_cell * grains_per_unit
 }
 
 pub fn Relief.new(take texels: Grid<Texel?>, layers: Layers) -> Relief {
@@ -82,6 +96,29 @@ pub fn Relief.with_gray(
   gray: GrayHeight,
   scale: Scale,
 ) -> Relief {
+  claim identical(result.texels, old texels) and result.ruler == :chosen(gray, scale)
+
+  // Only the cut at 255 can keep a part in front from being lighter.
+  claim every y in 0..result.texels.height, x in 0..result.texels.width {
+    every v in 0..result.texels.height, u in 0..result.texels.width {
+      if touch(x, y, u, v)
+          and result.texels.at(x, y) is some(front)
+          and result.texels.at(u, v) is some(back)
+          and layers.is_in_front(front.letter, back.letter)
+          and result.gray_of(front) returns above
+          and result.gray_of(back) returns below {
+        above > below or below == 255
+      }
+    }
+  }
+
+  claim is_clear(result.lifts, result.texels, layers, clearance(result))
+  claim every other: Lifts {
+    if is_clear(other, result.texels, layers, clearance(result)) {
+      is_no_higher(result.lifts, other)
+    }
+  }
+
   ruler = Ruler.chosen(gray, scale)
   lifts = lift(texels, layers, max(least_gap, ruler.units_per_gray()))
   Relief { texels, lifts, ruler }
@@ -105,6 +142,12 @@ fn highest_point(texels: Grid<Texel?>, lifts: Lifts) -> Size {
 pub fn Relief.gray_of(self, texel: Texel) -> Int { min(@uncut_gray_of(texel), gray_count) }
 
 fn Relief.uncut_gray_of(self, texel: Texel) -> Int {
+  claim if @ruler is :chosen(gray, scale) {
+    result >= 1
+      and reaches(@lifts, texel, result - 1, gray, scale)
+      and not reaches(@lifts, texel, result, gray, scale)
+  }
+
   height = @lifts.height_of(texel)
   1 + match @ruler {
     :fitted(step) => height / step
@@ -117,6 +160,12 @@ fn Relief.uncut_gray_of(self, texel: Texel) -> Int {
 
 // Returns how many pixels are cut off at the top gray.
 pub fn Relief.count_too_tall(self) -> Int {
+  claim if @ruler is :chosen(gray, scale) {
+    result == @texels.rows.sum(row => {
+      row.count(pixel => pixel is some(texel) and reaches(@lifts, texel, 255, gray, scale))
+    })
+  }
+
   @texels.rows.sum(row => {
     row.count(pixel => pixel is some(texel) and @uncut_gray_of(texel) > gray_count)
   })
@@ -126,7 +175,39 @@ pub fn Relief.count_too_tall(self) -> Int {
 // shown any higher.
 pub data LostOverlap { front: Letter, back: Letter, x: Int, y: Int }
 
+spec fn has_beside(texels: Grid<Texel?>, x: Int, y: Int, letter: Letter) -> Bool {
+  any v in 0..texels.height, u in 0..texels.width {
+    touch(x, y, u, v) and texels.at(u, v)?.letter == letter
+  }
+}
+
+spec fn is_uncovered(texels: Grid<Texel?>, layers: Layers, back: Letter, x: Int, y: Int) -> Bool {
+  every v in 0..texels.height, u in 0..texels.width {
+    if touch(x, y, u, v) and texels.at(u, v) is some(texel) {
+      not layers.is_in_front(texel.letter, back)
+    }
+  }
+}
+
+pub spec fn is_lost(lost: LostOverlap, relief: Relief, layers: Layers) -> Bool {
+  relief.texels.has(lost.x, lost.y)
+    and relief.texels.at(lost.x, lost.y) is some(back)
+    and back.letter == lost.back
+    and relief.gray_of(back) == 255
+    and has_beside(relief.texels, lost.x, lost.y, lost.front)
+    and layers.is_in_front(lost.front, lost.back)
+}
+
 pub fn Relief.first_lost_overlap(self, layers: Layers) -> LostOverlap? {
+  claim if result is some(lost) { is_lost(lost, self, layers) }
+  claim if result is none {
+    every y in 0..@texels.height, x in 0..@texels.width {
+      if @texels.at(x, y) is some(back) and @gray_of(back) == 255 {
+        is_uncovered(@texels, layers, back.letter, x, y)
+      }
+    }
+  }
+
   for y in 0..@texels.height {
     for x in 0..@texels.width {
       back = @texels.at(x, y) else continue
@@ -141,6 +222,12 @@ pub fn Relief.first_lost_overlap(self, layers: Layers) -> LostOverlap? {
 
 // Finds a part that's in front of `back`, and touches this pixel.
 fn Relief.front_beside(self, layers: Layers, back: Letter, x: Int, y: Int) -> Letter? {
+  claim if result is some(front) {
+    has_beside(@texels, x, y, front) and layers.is_in_front(front, back)
+  }
+
+  claim if result is none { is_uncovered(@texels, layers, back, x, y) }
+
   for v in y - 1..y + 2 {
     for u in x - 1..x + 2 {
       if @texels.has(u, v)
@@ -156,6 +243,13 @@ fn Relief.front_beside(self, layers: Layers, back: Letter, x: Int, y: Int) -> Le
 
 // Returns a rise that's sure to reach the next gray. Two pixels' leftovers may take back one unit.
 fn Ruler.units_per_gray(self) -> Int {
+  // For a chosen gray, that's at least one unit over its height, and less than two.
+  claim if self is :chosen(gray, scale) {
+    (result - 2) * scale * 100_000
+      < gray.pixels.units * units_per_cell
+      <= (result - 1) * scale * 100_000
+  }
+
   match self {
     :fitted(step) => step
     :chosen(gray, scale) => in_grains(gray).ceil_div(scale * grains_per_unit) + 1
