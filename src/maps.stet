@@ -179,10 +179,6 @@ pub proof fn paint_keeps_relief(
       and identical(painted.pixels_per_gray, plain.pixels_per_gray)
   }
 
-  prove every y in 0..cells.height {
-    identical(drawing.without_paint().cells.rows[y], retyped.without_paint().cells.rows[y])
-  }
-
   // With the paint off, the two are the same drawing.
   prove identical(drawing.without_paint(), retyped.without_paint())
 }
