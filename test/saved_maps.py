@@ -34,8 +34,9 @@ def part_of(letter, hosts):
     return part_of(hosts[letter], hosts) if letter in hosts else letter
 
 
-def check(drawing, scale):
-    subprocess.run([os.environ["PROGRAM"], drawing, "maps", "--scale", str(scale)], check=True)
+def check(drawing, scale, *options):
+    command = [os.environ["PROGRAM"], drawing, "maps", "--scale", str(scale), *options]
+    printed = subprocess.run(command, check=True, stdout=subprocess.PIPE, text=True).stdout
     header, grid = Path(drawing).read_text().split("\ngrid\n")
     hosts = dict(re.findall(r"^([A-Z]).*: \w+ on ([A-Z])", header, re.MULTILINE))
     letters = [
@@ -65,6 +66,11 @@ def check(drawing, scale):
                         met.add(pair)
                         assert heights[y][x][0] > heights[v][u][0], (drawing, pair, x, y)
     assert met == overlaps, f"{drawing} has parts that never meet: {overlaps - met}"
+    return printed
+
+
+def saved(*names):
+    return [Path("maps", name).read_bytes() for name in names]
 
 
 def write_crossed_bands(path, side, is_marked):
@@ -82,7 +88,13 @@ def write_crossed_bands(path, side, is_marked):
 for name in ["beetle.txt", "grass.txt", "ladybird.txt"]:
     check(EXAMPLES / name, 1)
     check(EXAMPLES / name, 3)
+    fitted = saved("normal.ppm", "color.ppm")
+    for gray, is_cut in [("0.15", True), ("2", False)]:
+        assert ("too tall" in check(EXAMPLES / name, 3, "--gray", gray)) == is_cut
+        assert saved("normal.ppm", "color.ppm") == fitted
 
 for is_marked in [False, True]:
     write_crossed_bands("large.txt", 400, is_marked)
     check("large.txt", 1)
+
+check("large.txt", 1, "--gray", "2")
