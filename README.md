@@ -6,20 +6,38 @@ let a game light it. It's written in Stet.
     stet build -o tmp/puff
     tmp/puff examples/beetle.txt tmp/beetle --scale 8
     tmp/puff examples/grass.txt tmp/grass
-    tmp/puff examples/ladybird.txt tmp/ladybird --scale 8
+    tmp/puff examples/ladybird.txt tmp/ladybird --scale 8 --gray 0.5
 
 Each letter is one pixel, or with `--scale N` a square of N by N, with a smooth surface across them.
 The folder gets four PPM pictures. Each is pure black where nothing was drawn, and nowhere else.
 
 | File | What it holds |
 |-|-|
-| height.ppm | Heights as grays, from 1 at the ground up to 255. The command prints how many pixels of height one gray stands for. |
+| height.ppm | Heights as grays, from 1 at the ground up to 255. The command prints how many pixels of height one gray stands for, which `--gray` can set. |
 | normal.ppm | The way that the surface faces: red is right, green is up and blue is toward the viewer, as in OpenGL. Each is 128 + 127 × that part of the unit normal. |
 | preview.ppm | Nine panels, with shadows. Each is lit from its own side of the sheet, and the middle one from the front. |
 | color.ppm | The sprite for a game to light: each letter's exact color, unlit, except that pure black is saved as 1, 1, 1. |
 
 It exits with 1 if the drawing is refused, 2 for a wrong option or an unreadable file, and 3 if a
 picture can't be saved.
+
+## Choosing the height of a gray
+
+By itself, each run fits the grays to its own drawing. To make sprites or frames match, give them all
+the same `--scale` and `--gray H`. H is how many pixels of height one gray stands for, at that scale.
+It's a plain decimal such as `2` or `0.25`, above 0 and at most 1000, with at most five decimal places.
+
+A pixel's gray is then 1 plus the number of whole steps of H in its height above the ground, with
+lifts and markings counted. A flat part is one letter thick, so at `--scale 4 --gray 0.1` its level
+middle is gray 41. The normal map and the colors never change.
+
+- **What's too tall** is cut off flat at 255, in the height map alone. The run still exits with 0, and
+  prints a second line, such as `pixels too tall for the grays: 9`.
+- **A part in front** is lifted at least one gray clear of the part behind. So a gray that's more than
+  a quarter of a letter lifts it further, and lengthens its shadow in the previews.
+- **If the cut would hide an overlap,** the run is refused with exit code 1, and no file is touched.
+  That's when a part reaches 255 where it touches a part in front of it, which then couldn't be any
+  higher. The message names both parts and the place. Choose a larger H, or a smaller puff.
 
 ## Typing a drawing
 
@@ -66,8 +84,8 @@ picture can't be saved.
 
 ## What's proved and what's tested
 
-Proved, from the text of the file to the bytes that are saved, at any scale, whenever the run
-finishes:
+Proved, from the text of the file to the bytes that are saved, at any scale, with or without
+`--gray`, whenever the run finishes:
 - If a drawing is accepted, its grid, its overlaps and its markings' hosts are just those that were
   typed. Outside comments, any "in front of" between two capitals that stand as words counts as an
   overlap, though a capital after a marking's colon counts as its host. src/notation.stet says what
@@ -79,6 +97,8 @@ finishes:
 - Retyping a painted marking's cells in its host's letter leaves the height map, the normal map and
   the height of a gray just as they were. That's proved of the drawing once it's read. Telling
   `painted` from `raised` and `sunken` is only tested.
+- `--gray` changes neither the normal map nor the colors. Without it, no pixel is cut off, and no
+  overlap is refused as hidden.
 - Markings that lie in a circle are never accepted, and a circle that's found is a real one, with no
   other marking in it. Its message, its line and which marking it starts from are only tested.
 - Circular overlaps are always refused, and those with no circle aren't refused as one. The message
@@ -95,9 +115,14 @@ Proved of the step that lifts the parts, for any surface. That it's given the ri
 that the command prints the right height for a gray, are only tested.
 - The order carries through a chain of claims, and no other overlap is made up.
 - A part in front clears the part behind by a quarter of a letter, or by one gray if that's more.
-  That's before the heights are rounded to grays.
+  That's before the heights are rounded to grays. A chosen gray counts as up to 2/4096 of a letter
+  more than it is, to allow for the rounding of heights.
 - A lift moves a whole part by one amount, and no part is lifted further than that clearance takes.
-- Every lifted height has a gray from 1 to 255, and the height map shows that gray.
+- Without `--gray`, every lifted height has a gray from 1 to 255, and the height map shows that gray.
+- With it, each pixel's gray is 1 plus the whole steps of H in its own lifted height, or 255 if that's
+  less, and the count of pixels that are too tall is exact. Printing the count is only tested.
+- An overlap is refused as hidden only if the part behind does reach 255 beside the part in front.
+  The message is only tested.
 
 Only tested:
 - Reading the options, a part's name, shape, color and puff, and a marking's name, color and
@@ -113,6 +138,7 @@ Only tested:
   several puffs and scales.
 - The previews' colors, light and shadows. The shadows are compared with rays that are followed one
   by one, at several scales.
+- That the previews still show the whole of a shell that's cut off in the height map.
 - That a full disk is reported, and leaves each picture whole, either the earlier one or the new.
 
 Checked as it runs: that indexes are in range, that heights are finite and not below the ground, and
