@@ -84,53 +84,51 @@ middle is gray 41. The normal map and the colors never change.
 
 ## What's proved and what's tested
 
-Proved, from the text of the file to the bytes that are saved, at any scale, with or without
-`--gray`, whenever the run finishes:
+These rules are proved, at any scale, with or without `--gray`, whenever the run finishes:
 - If a drawing is accepted, its grid, its overlaps and its markings' hosts are just those that were
-  typed. Outside comments, any "in front of" between two capitals that stand as words counts as an
-  overlap, though a capital after a marking's colon counts as its host. src/notation.stet says what
-  the text means. That a sound drawing is accepted is only tested.
+  typed. An overlap is the exact words "in front of" between capitals that stand alone, so
+  `B horn (in front of A): flat` has none. src/notation.stet has the details.
 - The height map, the normal map, the colors and all nine previews have the typed silhouette, pixel
   for pixel.
-- In the height map, a part that's typed as in front is a lighter gray wherever it touches the part
-  behind, even at a corner. That includes the cells of each one's markings, however raised or sunken.
-- Retyping a painted marking's cells in its host's letter leaves the height map, the normal map and
-  the height of a gray just as they were. That's proved of the drawing once it's read. Telling
-  `painted` from `raised` and `sunken` is only tested.
+- In the height map, a part in front is a lighter gray wherever it touches the part behind, even at a
+  corner or on a marking. That carries through a chain of overlaps.
+- Overlaps that go round in a circle are always refused, and no others are refused as a circle. The
+  message names each part of a real circle, in order, and no other.
+- Markings that lie on one another in a circle are never accepted, and a circle that's found is a
+  real one.
+- Paint doesn't change the relief: retyping a painted marking in its host's letter, with small letters
+  kept small, leaves the height map, the normal map and the height of a gray as they were.
 - `--gray` changes neither the normal map nor the colors. Without it, no pixel is cut off, and no
   overlap is refused as hidden.
-- Markings that lie in a circle are never accepted, and a circle that's found is a real one, with no
-  other marking in it. Its message, its line and which marking it starts from are only tested.
-- Circular overlaps are always refused, and those with no circle aren't refused as one. The message
-  names each part of a real circle, in order, and no other. Reading a part's name, and printing the
-  message, are only tested.
-- Each picture is saved under its own name, as a PPM file with its size and its pixels in order.
-  Joining that name to the folder is only tested. Once the options are accepted, the exit code is 0
-  only if all four were saved.
 - No file is written until the drawing has been read and its overlaps accepted.
-- No picture is saved to a path that was found to be the drawing itself, and each path is checked
-  first. Another program could still move files between the check and the save.
+- Each picture is saved under its own name, as a PPM file with its size and its pixels in order. Apart
+  from `--help`, a run with sound options exits with 0 only if all four were saved.
+- No picture is saved over the drawing itself, unless another program moves files during the run.
 
-Proved of the step that lifts the parts, for any surface. That it's given the right surface, and
-that the command prints the right height for a gray, are only tested.
-- The order carries through a chain of claims, and no other overlap is made up.
-- A part in front clears the part behind by a quarter of a letter, or by one gray if that's more.
-  That's before the heights are rounded to grays. A chosen gray counts as up to 2/4096 of a letter
-  more than it is, to allow for the rounding of heights.
-- A lift moves a whole part by one amount, and no part is lifted further than that clearance takes.
-- Without `--gray`, every lifted height has a gray from 1 to 255, and the height map shows that gray.
-- With it, each pixel's gray is 1 plus the whole steps of H in its own lifted height, or 255 if that's
-  less, and the count of pixels that are too tall is exact. Printing the count is only tested.
+The next rules are proved of how parts are lifted and their heights turned into grays. They take each
+part's own height, before it's lifted, as given. That height is only tested. So it's only tested that
+a flat part is one letter thick, or that a plate is the same gray alone and beside a ball.
+- A part in front clears the part behind by at least a quarter of a letter, or by one gray if that's
+  more, before the heights are rounded to grays. To allow for rounding, a chosen gray counts here as
+  up to 2/4096 of a letter more than it is.
+- A lift moves all the pieces of a part by one amount, and no further than the typed overlaps need
+  for that clearance.
+- Without `--gray`, every height fits in the grays from 1 to 255, and the height map shows its gray.
+- With `--gray H`, each pixel's gray is 1 plus the whole steps of H in its lifted height, up to 255.
+  The count of pixels that are too tall is exact.
 - An overlap is refused as hidden only if the part behind does reach 255 beside the part in front.
-  The message is only tested.
 
 Only tested:
-- Reading the options, a part's name, shape, color and puff, and a marking's name, color and
-  percentage.
-- That a mistake is refused with its line and column, and the wording of the other messages.
+- That a sound drawing is accepted, and that a mistake is refused with its line and column.
+- Reading the options, names, shapes, colors and percentages, and telling `painted` from `raised` and
+  `sunken`.
+- What's printed: the height of a gray, the count of pixels that are too tall, and every message.
+  Only the wording for a circle of overlaps is proved.
+- Whether a run that fails exits with 1, 2 or 3, and joining each picture's name to the folder.
 - The shapes: how round, level and smooth they are, where creases fall, that they turn and mirror
-  with the drawing, that a part behind doesn't outgrow its room, that nothing across a gap bends
-  them, and that the solver settles.
+  with the drawing, that a part behind keeps its fullness without swelling, that nothing across a gap
+  bends them, and that the solver settles. A part behind another can come out with the wrong shape:
+  REVIEWS.md has three cases.
 - Raised and sunken markings: their heights, their slopes, that they never cut through, and that they
   leave other parts and pieces alone.
 - That color.ppm has each letter's color, and that a marking takes its host's.
