@@ -96,3 +96,89 @@ The first five are gaps that README.md or NOTES.md names. I tried each, and it c
   drawing. It was never overwritten.
 - Time: a full grid of 1024 by 1024 took 12 s. A winding seam and a checkerboard of 512 by 512, a row
   of 300,000 letters and the beetle at `--scale 32` each took about a second or less.
+
+## 2027-01-07, a second review, at d400ab9
+
+I looked where the first review didn't: wide parts in front, holes and slits, markings, shadows, colors
+and the options. I found two more bugs. Each run exits with 0 and gives no warning. The numbers go on
+from the first review's three, which are still open, and `leaf` is as it is there.
+
+### Bugs, worst first
+
+**4. A creased leaf swells into a wall, or a ring of spikes, beside a wide part in front of it.**
+
+    leaf creased SSSSLLLLLLLLLLLLLLLLLLLLLLLLLLL > in.txt
+    tmp/main in.txt out --scale 4 --gray 0.4
+
+NOTES.md says that a part behind "is never fuller than if it filled all the room under the parts in
+front of it", and rule 5 puts creases only where they were drawn. So the leaf should be no higher than
+with every S in the grid typed as L, and should face left. It's gray 64 against 36, nearly three letters
+too high, and faces right, so a light from the left draws a dark band there. Here's row 62:
+
+| x | 16 | 18 | 20 | 22 |
+|-|-|-|-|-|
+| Gray with nothing in front | 36 | 40 | 43 | 47 |
+| Gray with S in front | **64** | **53** | **46** | 47 |
+| Normal's red with nothing in front | 53 | 54 | 55 | 57 |
+| Normal's red with S in front | **240** | **242** | **199** | 57 |
+
+Unlike bug 2, it needs no thin stem, and no leaf on the far side. So a beetle on a creased leaf meets it:
+
+    leaf creased LLLLLLLLLLLLLLLLLLLLLLLLLLLLLLL | sed '18,22s/^LLLLLLLLL/LLLLSSSSS/' > in.txt
+    tmp/main in.txt out --scale 4 --gray 0.4
+
+The leaf has a spike at (36, 59), with gray 85 against 68, and a pit at (17, 51), with 22 against 38.
+Around a beetle drawn as a disc, they make a ring of puckers in all nine previews. Both the wall and the
+spikes show at scale 1 too. A round leaf is dented there instead, to gray 89 against 124 at (15, 59), so
+bug 1's loss of height doesn't need the leaf to be cut in two.
+
+**5. A creased or flat part curls up into teeth along a slanting gap that's one letter wide.**
+
+    slant() { echo grid; python3 -c "for y in range(21): print('L' * y + '$1' + '$2' * (20 - y))"; }
+    { printf 'L: creased\nM: creased\n'; slant . L; } > in.txt
+    tmp/main in.txt out --scale 8 --gray 0.2
+
+This is a torn leaf, with no overlap at all. Each half should come down to the tear and face it, as the
+left one does with `slant . M`. README.md says that nothing across a gap bends a shape. The halves do
+meet at corners, but that's no reason for either to climb toward an empty cell. Each climbs at every
+step of the tear, and faces away from it. Here's row 80, where the gap starts at x = 80:
+
+| x | 74 | 75 | 76 | 77 | 78 | 79 |
+|-|-|-|-|-|-|-|
+| Gray with M across the gap | 21 | 19 | 18 | 16 | 15 | 14 |
+| Gray with L across the gap | 26 | 26 | **28** | **32** | **37** | **47** |
+| Normal's red with M | 167 | 164 | 161 | 159 | 157 | 156 |
+| Normal's red with L | 126 | **102** | **75** | **55** | **44** | **41** |
+
+With `flat` for `creased`, the rim dips to gray 32 and climbs back to 40 at (79, 80), against 20 with M.
+At scale 1 neither climbs.
+
+### For the owner to decide
+
+The first three are gaps that README.md or NOTES.md names.
+- **Should an ordinary marking cast a shadow?** The ticket for markings asked for "light and shadows,
+  even for a single letter", and NOTES.md gives one only where the edge is steeper than the light. On a
+  flat plate at `--scale 8`, lit from the left, a single raised letter showed none at 400%, and a block
+  of 5 by 5 none at 200%. They did at 500% and 300%. Sunken ones showed none, even at 1000%.
+- **Should paint that's drawn on a bump stay raised, whatever its host?** Take `P: flat`,
+  `B: raised on P 400%` and `S: painted on P`. A spot of S that's 3 by 3, in the middle of B, is a pit down
+  to the plate: gray 11 in a bump of 31, at `--gray 0.1`. That follows the ticket's rule for retyping,
+  but a stripe that's painted across a rib cuts into it, though "paint never changes the relief".
+- **Should tiny parts behind a large one cost so much time?** A round part that nearly fills 1024 by 1024,
+  with 25 parts of 12 letters each along its edge, took 17 s and 140 MB. With the large one declared in
+  front of them, it took 171 s and 730 MB. At 512 by 512, that's 2 s against 18 s.
+- **Should light pass between the corners of a thin, slanting stem?** Take `L: flat white`,
+  `S: flat 600%`, `S in front of L` and `slant S L`, at scale 1. Lit from the top right or the bottom
+  left, the stem's shadow is a checkerboard, with a lit line beside the stem. From the sides it's solid.
+
+### What else I tried, and found sound
+
+- 300 random drawings of one part with holes, creases and markings, at `--scale 16`. None panicked,
+  and color.ppm had each letter's color, with black and a host's color among them. From one letter to the
+  next across a row, the step in height was within about a pixel of what the normals gave. In the 163
+  with pieces that don't meet even at a corner, a piece kept its normals when the rest were erased.
+- Mistakes in hosts, percentages, colors, overlaps and the grid, such as `A in front of B in front of C`,
+  `grid:` and a comment after the grid. Each was refused with a line, and made no folder.
+- `--scale` out of range, malformed and given twice, a missing value and an extra argument.
+- A file given as the folder, a folder given as the drawing, a full standard output, normal.ppm as a link
+  to height.ppm, and the drawing's own folder reached through a missing one and `..`. None exited with 0.
