@@ -1,12 +1,11 @@
 # Notes
 
 ## Open questions about the spec
-- With `--gray`, what should happen where two overlapping parts both reach 255 at their border? The
-  ticket says to cut at 255 and exit with 0, but then the part in front isn't higher, against rule 2.
-  Cutting the part behind any lower would break rule 9. So for now just those runs are refused.
+None.
 
 ## Rules that must always hold
-1. My silhouette stays the same, pixel for pixel, in all four pictures.
+1. My silhouette stays the same, pixel for pixel, in all four pictures. It's the one that I see in my
+   typing, or the drawing is refused.
 2. A part that I put in front is higher all along the shared border, in the height map as it's
    saved, whatever is raised or sunken on either side.
 3. If my claims about what's in front go round in a circle, they're refused, and I'm told the parts
@@ -20,6 +19,8 @@
 9. With `--gray`, a gray stands for the height that I asked for, whatever else is in the drawing. What's
    too tall is cut off at 255, in the height map alone, and I'm told how many pixels that is.
 10. `--gray` never changes the normal map or the colors.
+11. A part in front puts no wall, spike or trench into the part behind it.
+12. Nothing across an empty gap bends a shape.
 
 ## Other rules
 - "In front" carries through. If A is in front of B and B is in front of C, then A is also higher
