@@ -107,6 +107,23 @@ test "a mistake is reported with its place" with scenarios {
   })
 }
 
+test "rows that don't line up as they were typed are refused, and nothing is saved" with scenarios {
+  (text, message) = each(
+    (
+      "A stem: round\ngrid\n   AA\n  AA\n AA\nAA\n",
+      "line 4: this row isn't indented just as the first is, and empty cells are dots",
+    ),
+    (
+      "A blocks: round\ngrid\n  AA\n  AA\n\n  AA\n  AA\n",
+      "line 5: this line between two rows is blank, but empty cells are dots",
+    ),
+  )
+  with_drawing(text, () => {
+    expect run_command("in out") == CommandResult { exit_code: 1, stderr: "puff: in: {message}\n" }
+    expect picture_names.all(name => read_file_bytes("out/{name}") is none)
+  })
+}
+
 const circular = """
   A antennae: round
   H head: round
