@@ -3,10 +3,10 @@
 import ./drawing { Cell, Drawing, Letter, Overlap }
 import ./markings { Marking }
 
+pub spec fn all_lines(text: Str) -> [Str] { text.trim_prefix("\u{feff}").lines() }
+
 // The lines that aren't blank.
-pub spec fn filled_lines(text: Str) -> [Str] {
-  text.trim_prefix("\u{feff}").lines().filter(line => not line.is_blank())
-}
+pub spec fn filled_lines(text: Str) -> [Str] { all_lines(text).filter(line => not line.is_blank()) }
 
 // Which of the filled lines is the first to say `grid`.
 pub spec fn grid_line(text: Str) -> Int? {
@@ -17,6 +17,21 @@ pub spec fn grid_line(text: Str) -> Int? {
 pub spec fn typed_rows(text: Str) -> [[u8]] {
   at = grid_line(text) else return []
   filled_lines(text)[at + 1..].map(line => line.trim())
+}
+
+pub spec fn margin(line: Str) -> [u8] { line.bytes[..line.size - line.trim_start().size] }
+
+// Below `grid`, every line from one row down to another is a row too, with the same margin. So
+// leaving out the margins and the blank lines moves no letter against another.
+pub spec fn has_aligned_rows(text: Str) -> Bool {
+  lines = all_lines(text)
+  every at in 0..lines.size, top in at + 1..lines.size, bottom in top..lines.size {
+    if lines[at].trim() == "grid" and not lines[top].is_blank() and not lines[bottom].is_blank() {
+      every y in top..=bottom {
+        not lines[y].is_blank() and margin(lines[y]) == margin(lines[top])
+      }
+    }
+  }
 }
 
 // A dot is empty, a capital belongs to its part, and a small letter is a crease in that part.
@@ -106,6 +121,7 @@ pub spec fn has_typed_overlaps(overlaps: [Overlap], text: Str) -> Bool {
 
 pub spec fn is_read_from(drawing: Drawing, text: Str) -> Bool {
   has_typed_cells(drawing.cells.rows, text)
+    and has_aligned_rows(text)
     and has_typed_overlaps(drawing.overlaps, text)
     and has_typed_hosts(drawing.markings.declared, text)
 }

@@ -6,7 +6,7 @@ import ./markings { Finish, Marking, Markings }
 import ./notation {
   filled_lines, heading, has_typed_overlaps, is_word_for, mentions, puts_in_front, grid_line,
   has_typed_cells, is_typed_as, is_typed_row, has_typed_hosts, lays_on, room_for_overlap,
-  starts_with_finish,
+  starts_with_finish, has_aligned_rows,
 }
 
 pub type Problem =
@@ -67,6 +67,7 @@ fn Line.mistake(self, take problem: Problem) -> Mistake { Mistake { line: @numbe
 
 pub fn parse(text: Str) -> Drawing {
   claim if succeeds { has_typed_cells(result.cells.rows, text) }
+  claim if succeeds { has_aligned_rows(text) }
   claim if succeeds { has_typed_overlaps(result.overlaps, text) }
   claim if succeeds { has_typed_hosts(result.markings.declared, text) }
 

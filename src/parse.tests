@@ -154,6 +154,29 @@ test "so may a marking's name, though its host's letter follows" {
   expect parse("A: flat\nB: raised on A {ending}\nC: flat\ngrid\nAB") fails Mistake { line: 2, .. }
 }
 
+table Margin | text: Str {
+  flush      | ""
+  space      | " "
+  two_spaces | "  "
+  tab        | "\t"
+  space_tab  | " \t"
+  tab_space  | "\t "
+}
+
+data GridLine { margin: Margin, is_row: Bool }
+
+test "a grid is refused at the first line that puts its rows out of line" (lines: [GridLine; 4]) {
+  top = lines.find_where(line => line.is_row) else return
+  bottom = lines.find_last_where(line => line.is_row) else return
+  typed = lines.map(line => "{line.margin.text}{if line.is_row { "A." } else { "" }}\n")
+  verdict = complaint("A: flat\ngrid\n{typed.join("")}")
+  if lines[top..bottom + 1].find_where(line => line != lines[top]) is some(stray) {
+    expect verdict.starts_with("line {3 + top + stray}: ") and verdict.ends_with("are dots")
+  } else {
+    expect verdict == "accepted"
+  }
+}
+
 test "damaged text is read or refused" (position: u16, new_byte: u8?) {
   var input = copy sample.bytes
   index = Int(position) % input.size
