@@ -44,8 +44,9 @@ None.
 - A part that's declared but not drawn is allowed, and so is an overlap between parts that never
   touch. Both count toward a circle. A part in front of itself is a circle of one.
 - If there are several circles, one is named, and a circle of markings comes before one of overlaps.
-- Blank lines and indentation are ignored. Comments are whole lines that begin with `#`, and come
-  before `grid`. A grid with no letters is refused.
+- Above the grid, blank lines and indentation are ignored. Comments are whole lines that begin with
+  `#`, and come before `grid`. A grid with no letters is refused.
+- If the rows don't line up, that's reported before any other mistake in the grid.
 - A line with a colon declares a part or a marking. If its name has "in front of" and then a capital
   letter as a word, as in `B in front of A: flat`, it's refused, since that overlap would be lost.
 - Parts and markings share the 26 letters, and each letter is declared at most once.

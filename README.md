@@ -81,6 +81,9 @@ middle is gray 41. The normal map and the colors never change.
   H (head)`.
 - **The grid** comes last, and its rows are all the same width. A dot is empty, and a capital belongs
   to that part or marking. A small letter belongs to it too, and presses a crease line into it.
+  Spaces aren't cells. So a row is refused unless its leading white space is exactly the first
+  row's, and so is a blank line between two rows. Trailing spaces are fine, and so are blank lines
+  before the first row or after the last.
 
 ## What's proved and what's tested
 
@@ -88,6 +91,7 @@ These rules are proved, at any scale, with or without `--gray`, whenever the run
 - If a drawing is accepted, its grid, its overlaps and its markings' hosts are just those that were
   typed. An overlap is the exact words "in front of" between capitals that stand alone, so
   `B horn (in front of A): flat` has none. src/notation.stet has the details.
+- A grid is accepted only if its rows are all indented alike, with no blank line between them.
 - The height map, the normal map, the colors and all nine previews have the typed silhouette, pixel
   for pixel.
 - In the height map, a part in front is a lighter gray wherever it touches the part behind, even at a

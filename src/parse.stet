@@ -26,6 +26,8 @@ pub type Problem =
   | undeclared(Letter)
   | bad_cell(Char)
   | ragged(width: Int, expected: Int)
+  | uneven_indent
+  | blank_row
   | no_grid
   | nothing_drawn
 
@@ -48,6 +50,8 @@ pub fn Problem.message(self) -> Text {
     :undeclared(letter) => "part {capital(letter)} isn't declared"
     :bad_cell(char) => "expected a letter or a dot, but found `{char}`"
     :ragged(width, expected) => "this row is {width} wide, but the first is {expected} wide"
+    :uneven_indent => "this row isn't indented just as the first is, and empty cells are dots"
+    :blank_row => "this line between two rows is blank, but empty cells are dots"
     :no_grid => "the drawing ends with no `grid` line"
     :nothing_drawn => "the grid has no letters in it"
   }
@@ -84,6 +88,7 @@ pub fn parse(text: Str) -> Drawing {
 
   // The statements are the heading's lines, less its comments.
   prove has_typed_hosts(legend.markings.declared, text)
+  check_alignment(text)
   cells = parse_grid(lines[grid_at + 1..], legend)
   if cells.rows.all(row => row.all(cell => cell is none)) {
     fail lines[grid_at].mistake(:nothing_drawn)
@@ -92,11 +97,13 @@ pub fn parse(text: Str) -> Drawing {
   Drawing { parts: legend.parts, markings: legend.markings, overlaps, cells }
 }
 
+fn split_lines(text: Str) -> List<Str> { text.trim_prefix("\u{feff}").lines() }
+
 // Returns the lines that aren't blank.
 fn number_lines(text: Str) -> List<Line> {
   claim result.map(line => line.text) == filled_lines(text)
 
-  all = text.trim_prefix("\u{feff}").lines()
+  all = split_lines(text)
   var lines = List<Line>()
   for index, line in all {
     invariant lines.map(each => each.text) == all[..index].filter(each => not each.is_blank())
@@ -331,6 +338,27 @@ fn parse_declared_letters(words: [Str], legend: Legend) -> List<Letter> {
   letters
 }
 
+fn indentation(line: Str) -> Str { line[..line.size - line.trim_start().size] }
+
+// The rows are read without their indentation or any blank lines, so this refuses a grid whose
+// silhouette that would change.
+fn check_alignment(text: Str) {
+  claim succeeds == has_aligned_rows(text)
+
+  lines = split_lines(text)
+  grid_at = lines.find_where(line => line.trim() == "grid") else return
+  below = lines[grid_at + 1..]
+  top = below.find_where(line => not line.is_blank()) else return
+  bottom = below.find_last_where(line => not line.is_blank()) else return
+  for y in top..bottom + 1 {
+    number = grid_at + y + 2
+    if below[y].is_blank() { fail Mistake { line: number, problem: :blank_row } }
+    if indentation(below[y]) != indentation(below[top]) {
+      fail Mistake { line: number, problem: :uneven_indent }
+    }
+  }
+}
+
 fn parse_grid(lines: [Line], legend: Legend) -> Grid<Cell?> {
   claim if succeeds {
     result.height == lines.size
@@ -354,7 +382,7 @@ fn parse_grid(lines: [Line], legend: Legend) -> Grid<Cell?> {
 fn parse_row(line: Line, legend: Legend) -> List<Cell?> {
   claim if succeeds { is_typed_row(result, line.text.trim()) }
 
-  indent = line.text.size - line.text.trim_start().size
+  indent = indentation(line.text).size
   inks = line.text.trim()
   var row = List<Cell?>()
   for char in inks.chars {

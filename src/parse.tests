@@ -60,7 +60,9 @@ test complaint {
   "A: flat\ngrid\nAé"              => "line 3, column 2: expected a letter or a dot, but found `é`"
   "A: flat\ngrid\n#A"              => "line 3, column 1: expected a letter or a dot, but found `#`"
   "A: flat\ngrid\nAA\nA"           => "line 4: this row is 1 wide, but the first is 2 wide"
-  "A: flat\ngrid\nA\nA\n\nAA"      => "line 6: this row is 2 wide, but the first is 1 wide"
+  "A: flat\ngrid\n\nA\nA\nAA"      => "line 6: this row is 2 wide, but the first is 1 wide"
+  "A: flat\ngrid\nA\nA\n\nAA"      => "line 5: this line between two rows is blank, but empty cells are dots"
+  "A: flat\ngrid\n A\nAAA"         => "line 4: this row isn't indented just as the first is, and empty cells are dots"
   "\n#\nA: flat\n\ngrid\n."        => "line 5: the grid has no letters in it"
   "A: flat 1000%\ngrid\na"         => "accepted"
 }
@@ -232,16 +234,19 @@ fn Draft.lines(self) -> List<Text> {
   parts + claims + ["grid"] + @rows().map(row => row.map(ink_of).join(""))
 }
 
+// The rows all have the first one's indent, with no blank lines between them.
 fn Draft.set_out(self, lines: [Text]) -> Text {
+  top = lines.size - @rows().size
   var text = ""
   for index, line in lines {
     spacing = @spacings[index % 5]
-    text.add(" \n".repeat(spacing.blank_lines) + " ".repeat(spacing.indent) + line)
+    if index <= top { text.add(" \n".repeat(spacing.blank_lines)) }
+    text.add(" ".repeat(@spacings[min(index, top) % 5].indent) + line)
     if spacing.has_trailing_space { text.add("\t") }
     text.add(if spacing.has_return { "\r\n" } else { "\n" })
   }
 
-  text
+  text + " \n".repeat(@spacings[0].blank_lines)
 }
 
 test "a sound drawing is accepted, and reads as it was typed" (draft: Draft) {
