@@ -344,3 +344,18 @@ test "raised and sunken markings count toward a chosen gray" {
 
   expect make(parse(text), 4, gray_height("0.1")).height.at(26, 26)[0] == expected
 }
+
+// A square leaf of L with a tear down its diagonal, which stops after `length` rows.
+fn torn_leaf(shape: Str, far_half: Str, length: Int) -> Maps {
+  text = typed("L: {shape}\nM: {shape}", 21, 21, (x, y) => {
+    if x == y and y < length { "." } else if x > y { far_half } else { "L" }
+  })
+
+  make(parse(text), 8, gray_height("0.2"))
+}
+
+test "a torn leaf falls toward a slanting tear, and faces it" {
+  leaf = torn_leaf("creased", "L", 21)
+  expect leaf.height.rows[80][74..80].map(pixel => pixel[0]) == [21, 19, 18, 16, 15, 14]
+  expect leaf.normal.rows[80][74..80].map(pixel => pixel[0]) == [167, 164, 161, 159, 157, 156]
+}
