@@ -359,3 +359,14 @@ test "a torn leaf falls toward a slanting tear, and faces it" {
   expect leaf.height.rows[80][74..80].map(pixel => pixel[0]) == [21, 19, 18, 16, 15, 14]
   expect leaf.normal.rows[80][74..80].map(pixel => pixel[0]) == [167, 164, 161, 159, 157, 156]
 }
+
+test "no shape climbs toward a tear, even one that leaves the leaf in one piece" {
+  leaf = torn_leaf(each("round", "flat", "creased"), "L", each(15, 21))
+  for y in 32..96 {
+    edge = y / 8 * 8
+    for x in edge - 8..edge {
+      expect leaf.height.at(x, y)[0] <= leaf.height.at(x - 1, y)[0]
+      expect leaf.normal.at(x, y)[0] >= 128
+    }
+  }
+}

@@ -160,6 +160,17 @@ test "a stem's edge faces outward, even with more of its letter across a gap" {
   expect is_near(normal_at(stem, 3, 82).x, -normal_at(stem, 0, 82).x, 0.001)
 }
 
+// Wherever `expected` is drawn, `actual` has its height and its normal.
+fn expect_same_surface(actual: Grid<Texel?>, expected: Grid<Texel?>) {
+  for y in 0..expected.height {
+    for x in 0..expected.width {
+      if expected.at(x, y) is none { continue }
+      expect is_near(height_at(actual, x, y), height_at(expected, x, y), 0.001)
+      expect normal_at(actual, x, y).dot(normal_at(expected, x, y)) > 0.9999
+    }
+  }
+}
+
 test "what's drawn across a gap doesn't change a surface" (doodle: Doodle, other: Doodle) {
   drawing = parse(doodle.text())
   (own, beside) = (drawing.cells, parse(other.text()).cells)
@@ -169,14 +180,26 @@ test "what's drawn across a gap doesn't change a surface" (doodle: Doodle, other
     if beside.has(beside_x, y) { beside.at(beside_x, y) } else { none }
   })
 
-  alone = surface_of(drawing, 2)
-  together = surface_of(Drawing { ..drawing, cells: both }, 2)
-  for y in 0..alone.height {
-    for x in 0..alone.width {
-      if alone.at(x, y) is none { continue }
-      expect is_near(height_at(together, x, y), height_at(alone, x, y), 0.001)
-      expect normal_at(together, x, y).dot(normal_at(alone, x, y)) > 0.9999
-    }
+  expect_same_surface(surface_of(Drawing { ..drawing, cells: both }, 2), surface_of(drawing, 2))
+}
+
+test "nor does what's drawn across a slanting gap, markings and all" (marked: MarkedDoodle) {
+  (heading, rows) = marked.halves()
+  drawing = parse(heading + rows)
+  cells = drawing.cells
+  for tear in 1..cells.width + cells.height - 2 {
+    torn: Grid<Cell?> = Grid.filled_by(cells.width, cells.height, (x, y) => {
+      if x + y == tear { none } else { cells.at(x, y) }
+    })
+
+    half: Grid<Cell?> = Grid.filled_by(cells.width, cells.height, (x, y) => {
+      if x + y >= tear { none } else { cells.at(x, y) }
+    })
+
+    expect_same_surface(
+      surface_of(Drawing { ..drawing, cells: torn }, 2),
+      surface_of(Drawing { ..drawing, cells: half }, 2),
+    )
   }
 }
 
