@@ -25,7 +25,8 @@ None.
 ## Other rules
 - "In front" carries through. If A is in front of B and B is in front of C, then A is also higher
   than C wherever those two meet.
-- Parts that meet only at a corner share a border.
+- Parts that meet only at a corner share a border. But cells of one part that meet only at a corner
+  are shaped apart, as the halves of a tear are. So a slanting line of single letters is a row of beads.
 - Parts that touch with no overlap between them each come down at the border, and neither is
   promised to be higher.
 - A letter is lifted as a whole, even if it's drawn in several pieces. So one part can't weave over
@@ -52,7 +53,7 @@ None.
 - Parts and markings share the 26 letters, and each letter is declared at most once.
 - A raised or sunken marking is smoothed as a crease is. So a single letter gets 4/9 of the full
   amount, and a line of them 2/3. It tapers at its part's outline, but not beside a part in front.
-- A marking's slope runs on under a part in front, and past a corner where its part's cells touch.
+- A marking's slope runs on under a part in front.
 - A marking's edge casts a shadow only where it's steeper than the light, as any slope does.
 - Where markings meet, the surface slopes from one's height to the other's, whichever was declared
   first. Sunken markings never cut through their part, however many lie on one another.

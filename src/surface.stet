@@ -89,7 +89,9 @@ fn Patch.around(
 }
 
 // Says whether the part's outline cuts (x, y) off from its own cell, which is at most two away. It
-// does if the membrane is pinned at every cell that touches both.
+// does unless the membrane runs on to some cell that touches both. A corner only counts as touching
+// if the membrane runs past one side of it, since the two halves of a slanting tear meet at
+// corners.
 fn is_across_gap(
   cells: Grid<Cell?>,
   layers: Layers,
@@ -101,11 +103,19 @@ fn is_across_gap(
 ) -> Bool {
   for v in max(y, own_y) - 1..=min(y, own_y) + 1 {
     for u in max(x, own_x) - 1..=min(x, own_x) + 1 {
-      if membrane.neighbor(cells, layers, own, u, v) != :pinned { return false }
+      if runs_on(cells, layers, own, u, v)
+          and (runs_on(cells, layers, own, u, own_y) or runs_on(cells, layers, own, own_x, v))
+          and (runs_on(cells, layers, own, u, y) or runs_on(cells, layers, own, x, v)) {
+        return false
+      }
     }
   }
 
   true
+}
+
+fn runs_on(cells: Grid<Cell?>, layers: Layers, own: Cell, x: Int, y: Int) -> Bool {
+  membrane.neighbor(cells, layers, own, x, y) != :pinned
 }
 
 // Says whether a marking at (x, y) reaches the part's own cell. It does if the part has a cell that
