@@ -431,3 +431,13 @@ test "a leaf has no trench beside a thin stem" {
 
   leaf.expect_whole()
 }
+
+test "a leaf doesn't sink on the smaller side of a stem" {
+  shape = each("round", "creased", "flat")
+  leaf = Leaf(shape, 21, 1, "0.1", (x, _) => 4 <= x <= 5)
+  if shape == "round" {
+    expect List.filled_by(4, x => leaf.gray_at(x, 10)) == [53, 72, 85, 95]
+  }
+
+  leaf.expect_whole()
+}
