@@ -441,3 +441,16 @@ test "a leaf doesn't sink on the smaller side of a stem" {
 
   leaf.expect_whole()
 }
+
+test "a stem isn't bent by its own letter across a gap, just before it goes behind a part" {
+  header = "A: round\nC: round\nG: flat\nG in front of A, C"
+  normals = ["A", "C"].map(slab => {
+    text = typed(header, 32, 31, (x, y) => {
+      if y == 30 { "G" } else if x == 0 { "A" } else if x == 1 { "." } else { "{slab}" }
+    })
+
+    make(parse(text), 8, gray_height("1")).normal.at(7, 239)
+  })
+
+  expect normals[0] == normals[1] and is_near(F64(normals[0][0]), 185.0, 2.0)
+}
