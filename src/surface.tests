@@ -1,4 +1,4 @@
-import ./drawing { capital }
+import ./drawing { Shape, capital }
 import ./layers { arrange }
 import ./parse { parse }
 import ./samples { Doodle, MarkedDoodle, disc, first_marking, is_near, typed }
@@ -183,6 +183,29 @@ test "what's drawn across a gap doesn't change a surface" (doodle: Doodle, other
   expect_same_surface(surface_of(Drawing { ..drawing, cells: both }, 2), surface_of(drawing, 2))
 }
 
+type Few = Int where 0 <= it < 4
+
+test "nor does it where the ground in front spans the gap, at any slope" (
+  doodle: Doodle,
+  slope: Few,
+) {
+  drawing = parse("G: flat\nG in front of A B C D\n{doodle.text()}")
+  own = drawing.cells
+  surfaces = [false, true].map(has_twin => {
+    // The far side is a mirror image, so that each letter at the gap faces more of itself.
+    cells: Grid<Cell?> = Grid.filled_by(2 * own.width + 1, 20, (x, y) => {
+      if y >= 3 + x * slope / 3 { return Cell { letter: 6, is_crease: false } }
+      if x < own.width { return own.at(x, y % own.height) }
+      if x > own.width and has_twin { own.at(2 * own.width - x, y % own.height) } else { none }
+    })
+
+    surface = surface_of(Drawing { ..drawing, cells }, 2)
+    Grid.filled_by(2 * own.width, surface.height, (x, y) => surface.at(x, y))
+  })
+
+  expect_same_surface(surfaces[1], surfaces[0])
+}
+
 test "nor does what's drawn across a slanting gap, markings and all" (marked: MarkedDoodle) {
   (heading, rows) = marked.halves()
   drawing = parse(heading + rows)
@@ -348,4 +371,69 @@ test "a rib keeps its height up to the edge of a part in front" {
   text = typed(header, 11, 21, (x, y) => if y == 12 { "B" } else if x == 5 { "M" } else { "A" })
   leaf = surface_of(parse(text), 4)
   expect height_at(leaf, 22, 47) == height_at(leaf, 22, 30)
+}
+
+type Position = Int where 0 <= it < 17
+type Radius = Int where 0 <= it <= 6
+
+// A part in front of a leaf that's 17 across.
+data Blob { x: Position, y: Position, radius: Radius, is_square: Bool }
+
+fn Blob.has(self, x: Int, y: Int) -> Bool {
+  (across, down) = ((x - @x).abs(), (y - @y).abs())
+  if @is_square {
+    max(across, down) <= @radius
+  } else {
+    across.pow(2) + down.pow(2) <= @radius.pow(2)
+  }
+}
+
+// The leaf has a margin of 6 around it, and the part in front is left out of the surface.
+fn leaf_behind(shape: Shape, is_covered: fn(Int, Int) -> Bool) -> Grid<Texel?> {
+  text = typed("A: {shape.name}\nB: round\nB in front of A", 29, 29, (x, y) => {
+    if is_covered(x - 6, y - 6) { "B" } else if 6 <= x < 23 and 6 <= y < 23 { "A" } else { "." }
+  })
+
+  surface = surface_of(parse(text), 2)
+  Grid.filled_by(58, 58, (x, y) => if surface.at(x, y)?.letter == 0 {
+    surface.at(x, y)
+  } else {
+    none
+  })
+}
+
+test "a leaf keeps its shape around a part of any size that lies on it" (shape: Shape, blob: Blob) {
+  covered = leaf_behind(shape, (x, y) => blob.has(x, y) and 0 < x < 16 and 0 < y < 16)
+  expect_same_surface(leaf_behind(shape, (_, _) => false), covered)
+}
+
+test "a leaf keeps its shape between stems that cross it, and each other" (
+  shape: Shape,
+  corner: (Position, Position),
+  size: (Few, Few),
+) {
+  covered = leaf_behind(shape, (x, y) => {
+    is_stem = 0 <= x - corner.0 % 13 - 1 < size.0 or 0 <= y - corner.1 % 13 - 1 < size.1
+    is_stem and 0 <= x < 17 and 0 <= y < 17
+  })
+
+  expect_same_surface(leaf_behind(shape, (_, _) => false), covered)
+}
+
+test "parts in front put no wall, spike or trench into a leaf, even over its edge" (
+  blobs: [Blob; 2],
+) {
+  creased = leaf_behind(:creased, (x, y) => blobs.any(blob => blob.has(x, y)))
+  flat = leaf_behind(:flat, (x, y) => blobs.any(blob => blob.has(x, y)))
+
+  // These pixels are two letters or more inside the leaf's own outline.
+  for y in 16..42 {
+    for x in 16..42 {
+      if flat.at(x, y) is none { continue }
+      expect height_at(flat, x, y) == 1.0
+
+      // A creased part's own slope is 0.8, which makes this 0.78. A slope of 1 makes it 0.71.
+      expect normal_at(creased, x, y).z > 0.7
+    }
+  }
 }
