@@ -75,8 +75,8 @@ middle is gray 41. The normal map and the colors never change.
     sloping edges. A percentage from 1% to 1000% scales that, as in `R midrib: raised on L 150%`.
     A sunken marking takes at most half of its host's thickness.
   - Paint on a bump stays raised, and a bump on a bump adds to it.
-- **An overlap** says which parts are in front of which. The part behind keeps its fullness, as if it
-  ran on underneath, and the part in front is lifted clear of it. Claims that go round in a circle
+- **An overlap** says which parts are in front of which. The part behind runs on underneath, as the
+  next section says, and the part in front is lifted clear of it. Claims that go round in a circle
   are refused, as in `the overlaps go round in a circle: H (head) in front of L (leaf) in front of
   H (head)`.
 - **The grid** comes last, and its rows are all the same width. A dot is empty, and a capital belongs
@@ -84,6 +84,22 @@ middle is gray 41. The normal map and the colors never change.
   Spaces aren't cells. So a row is refused unless its leading white space is exactly the first
   row's, and so is a blank line between two rows. Trailing spaces are fine, and so are blank lines
   before the first row or after the last.
+
+## Where a part runs on underneath
+
+What's hidden is a guess, and the part is puffed up as if you had drawn that guess. The rule is a
+mirror's: **along each row and column, a part runs on under the parts in front for as far again as it
+has already come from its outline.** It fills in the corners between those runs, and stops wherever
+the parts in front do. Pieces whose runs meet head on are one piece, and a piece runs right under
+anything that it shows on both sides of.
+
+So a leaf is whole under a beetle that sits on it, or a stem that crosses it. A leg runs on at its own
+width, and half a head is puffed up as a whole one.
+
+**The limit** is that two pieces join only if, in some row or column, no more is hidden between them
+than the two have come. A leaf that's cut in two by a band wider than both halves together becomes
+two leaves. It works the other way too: legs that lie along both sides of a body that's no wider
+than they are together become one broad part. Give those different letters.
 
 ## What's proved and what's tested
 
@@ -130,9 +146,9 @@ Only tested:
   Only the wording for a circle of overlaps is proved.
 - Whether a run that fails exits with 1, 2 or 3, and joining each picture's name to the folder.
 - The shapes: how round, level and smooth they are, where creases fall, that they turn and mirror
-  with the drawing, that a part behind keeps its fullness without swelling, that nothing across a gap
-  bends them, and that the solver settles. A part behind another can come out with the wrong shape:
-  REVIEWS.md has three cases.
+  with the drawing, that nothing across a gap bends them, and that the solver settles.
+- Where a part runs on underneath, that a leaf keeps its shape beside what's in front of it, with no
+  wall, spike or trench, and that legs and heads don't swell.
 - Raised and sunken markings: their heights, their slopes, that they never cut through, and that they
   leave other parts and pieces alone.
 - That color.ppm has each letter's color, and that a marking takes its host's.

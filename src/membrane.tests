@@ -1,9 +1,20 @@
-import ./drawing { Drawing }
+import ./drawing { Cell, Drawing }
+import ./grid { Grid }
 import ./layers { arrange }
 import ./parse { parse }
 import ./samples { Doodle, disc, is_near, typed }
+import ./sheets { Sheets }
 
-fn bulges_of(drawing: Drawing) -> Grid<F64> { inflate(drawing.cells, arrange(drawing.overlaps)) }
+// The bulge that's seen at each cell, which is 0 where nothing is drawn.
+fn bulges_of(drawing: Drawing) -> Grid<F64> {
+  sheets = Sheets(drawing.cells, arrange(drawing.overlaps))
+  bulges = sheets.places.map(inflate)
+  Grid.filled_by(drawing.cells.width, drawing.cells.height, (x, y) => {
+    own = drawing.cells.at(x, y) else return 0.0
+    position = sheets.places[own.letter].position(sheets.shown_at(x, y))
+    bulges[own.letter][position else panic("each drawn cell has a place")]
+  })
+}
 
 test "a long strip bulges as a parabola" {
   bulges = bulges_of(parse(typed("A: round", 7, 61, (_, _) => "A")))
@@ -30,8 +41,8 @@ test "a stem keeps its full bulge where it goes behind another, and only there" 
 }
 
 test "a part that's covered all the way round is still held down" {
-  // In the smallest ring, it has only the room of a square of 3 by 3.
-  (reach, bulge) = each((1, 2.25), (2, 4.0), (20, 4.0))
+  // It runs on as a cross with arms that are 3 wide, so past a point a wider ring adds nothing.
+  (reach, bulge) = each((1, 2.25), (2, 4.5), (20, 7.078), (40, 7.078))
   text = typed("A: round\nB: round\nB in front of A", 2 * reach + 1, 2 * reach + 1, (x, y) => {
     if x == reach and y == reach { "A" } else { "B" }
   })

@@ -1,11 +1,13 @@
 // Turns the membrane's bulge at each cell into a smooth surface, and samples that at each pixel.
 // Distances and heights here are in cells, unless a name says otherwise.
+import parallel
 import vectors { Vec3, vec3 }
-import ./drawing { Cell, Drawing, Letter, Part, part_at }
+import ./drawing { Cell, Drawing, Letter, Part, letter_count, part_at }
 import ./grid { Grid }
 import ./layers { Layers }
 import ./markings { Bump, Coat }
 import ./membrane
+import ./sheets { Sheets }
 
 // How many pixels each cell becomes, across and down.
 pub type Scale = Int where 1 <= it <= 32
@@ -31,10 +33,11 @@ pub fn sample(drawing: Drawing, layers: Layers, scale: Scale) -> Grid<Texel?> {
 
   cells = drawing.cells_by_part()
   coats = drawing.markings.coats
-  bulges = membrane.inflate(cells, layers)
+  sheets = Sheets(cells, layers)
+  bulges = parallel.filled_by(letter_count, letter => membrane.inflate(sheets.places[letter]))
   Grid.filled_by(cells.width * scale, cells.height * scale, (x, y) => {
     own = try cells.at(x / scale, y / scale)
-    patch = Patch.around(cells, drawing.cells, layers, bulges, own, x / scale, y / scale)
+    patch = Patch.around(drawing.cells, sheets, bulges, own.letter, x / scale, y / scale)
     (height, leftover, normal) =
       patch.sample(drawing.part(own.letter), coats, x % scale, y % scale, scale)
     Texel { letter: own.letter, height, leftover, normal }
@@ -48,39 +51,41 @@ type Window = [[F64; 5]; 5]
 type Patch {
   bulges: Window = [[0.0; 5]; 5],
   creases: Window = [[0.0; 5]; 5],  // This is 1 on the part's own crease lines.
-  known: Window = [[1.0; 5]; 5],    // This is 0 under a part in front, where the bulge isn't known.
-  letters: [[Letter; 5]; 5],        // This is the part's letter, except on its own markings.
+  known: Window = [[1.0; 5]; 5],  // This is 0 where a part in front hides any creases or markings.
+  letters: [[Letter; 5]; 5],  // This is the part's letter, except on its own markings.
   has_markings: Bool = false,
 }
 
-// `cells` has each cell in its part's letter, and `marked` has the markings in theirs.
+// `cells` has the markings in their own letters, and `bulges` is in the order of `sheets.places`.
 fn Patch.around(
   cells: Grid<Cell?>,
-  marked: Grid<Cell?>,
-  layers: Layers,
-  bulges: Grid<F64>,
-  own: Cell,
+  sheets: Sheets,
+  bulges: [List<F64>],
+  part: Letter,
   cell_x: Int,
   cell_y: Int,
 ) -> Patch {
-  var patch = Patch { letters: [[own.letter; 5]; 5] }
+  top_left = sheets.shown_at(cell_x, cell_y).moved(-2, -2)
+  var found: [[Int?; 5]; 5] = [[none; 5]; 5]
   for row in 0..5 {
     for column in 0..5 {
-      (x, y) = (cell_x + column - 2, cell_y + row - 2)
-      if is_across_gap(cells, layers, own, cell_x, cell_y, x, y) { continue }
-      match membrane.neighbor(cells, layers, own, x, y) {
-        :joined => {
-          patch.bulges[row][column] = bulges.at(x, y)
-          if cells.at(x, y)?.is_crease == true { patch.creases[row][column] = 1.0 }
-          if marked.at(x, y) is some(cell)
-              and cell.letter != own.letter
-              and is_bridged(cells, layers, own, cell_x, cell_y, x, y) {
-            patch.letters[row][column] = cell.letter
-            patch.has_markings = true
-          }
-        }
-        :covered => patch.known[row][column] = 0.0
-        :pinned => {}
+      found[row][column] = sheets.places[part].position(top_left.moved(column, row))
+    }
+  }
+
+  var patch = Patch { letters: [[part; 5]; 5] }
+  for row in 0..5 {
+    for column in 0..5 {
+      position = found[row][column] else continue
+      if is_across_gap(found, column, row) { continue }
+      patch.bulges[row][column] = bulges[part][position]
+      place = top_left.moved(column, row)
+      if sheets.shown_at(place.x, place.y) == place and cells.at(place.x, place.y) is some(cell) {
+        if cell.is_crease { patch.creases[row][column] = 1.0 }
+        patch.letters[row][column] = cell.letter
+        if cell.letter != part { patch.has_markings = true }
+      } else {
+        patch.known[row][column] = 0.0
       }
     }
   }
@@ -88,60 +93,19 @@ fn Patch.around(
   patch
 }
 
-// Says whether the part's outline cuts (x, y) off from its own cell, which is at most two away. It
-// does unless the membrane runs on to some cell that touches both. A corner only counts as touching
-// if the membrane runs past one side of it, since the two halves of a slanting tear meet at
-// corners.
-fn is_across_gap(
-  cells: Grid<Cell?>,
-  layers: Layers,
-  own: Cell,
-  own_x: Int,
-  own_y: Int,
-  x: Int,
-  y: Int,
-) -> Bool {
-  for v in max(y, own_y) - 1..=min(y, own_y) + 1 {
-    for u in max(x, own_x) - 1..=min(x, own_x) + 1 {
-      if runs_on(cells, layers, own, u, v)
-          and (runs_on(cells, layers, own, u, own_y) or runs_on(cells, layers, own, own_x, v))
-          and (runs_on(cells, layers, own, u, y) or runs_on(cells, layers, own, x, v)) {
-        return false
-      }
+// Says whether the sheet's outline cuts (x, y) off from the middle of a window, where `found` is
+// none outside the sheet. It does unless some cell of the sheet touches both. A corner only counts
+// if the sheet runs past one side of it, since the two sides of a slanting tear meet at corners.
+fn is_across_gap(found: [[Int?; 5]; 5], x: Int, y: Int) -> Bool {
+  for v in max(y, 2) - 1..=min(y, 2) + 1 {
+    for u in max(x, 2) - 1..=min(x, 2) + 1 {
+      touches_middle = found[2][u] is not none or found[v][2] is not none
+      touches_end = found[y][u] is not none or found[v][x] is not none
+      if found[v][u] is not none and touches_middle and touches_end { return false }
     }
   }
 
   true
-}
-
-fn runs_on(cells: Grid<Cell?>, layers: Layers, own: Cell, x: Int, y: Int) -> Bool {
-  membrane.neighbor(cells, layers, own, x, y) != :pinned
-}
-
-// Says whether a marking at (x, y) reaches the part's own cell. It does if the part has a cell that
-// touches both, or runs on under all such cells. That's stricter than `is_across_gap`, so that two
-// legs stay apart right up to the body that covers them both.
-fn is_bridged(
-  cells: Grid<Cell?>,
-  layers: Layers,
-  own: Cell,
-  own_x: Int,
-  own_y: Int,
-  x: Int,
-  y: Int,
-) -> Bool {
-  var is_all_covered = true
-  for v in max(y, own_y) - 1..=min(y, own_y) + 1 {
-    for u in max(x, own_x) - 1..=min(x, own_x) + 1 {
-      match membrane.neighbor(cells, layers, own, u, v) {
-        :joined => return true
-        :covered => {}
-        :pinned => is_all_covered = false
-      }
-    }
-  }
-
-  is_all_covered
 }
 
 // Returns the height, its leftover and the normal of one of the middle cell's pixels.
@@ -218,9 +182,9 @@ fn Patch.bare_height(self, part: Part, x: F64, y: F64) -> F64 {
   (natural - groove * @smooth(@creases, x, y)) * F64(part.puff) / 100.0
 }
 
-fn Patch.bulge(self, x: F64, y: F64) -> F64 { @smooth(@bulges, x, y) }
+fn Patch.bulge(self, x: F64, y: F64) -> F64 { blend(@bulges, spline_weights(x), spline_weights(y)) }
 
-// Returns a value between the cells, leaving out those that are covered.
+// Returns a value between the cells, leaving out those that are hidden.
 fn Patch.smooth(self, values: Window, x: F64, y: F64) -> F64 {
   (across, down) = (spline_weights(x), spline_weights(y))
   blend(values, across, down) / blend(@known, across, down)

@@ -145,9 +145,7 @@ test "a body that shows between two wing cases is as tall as if it filled the be
   header = "B body: round\nW wing cases: round\nW in front of B"
   parted = parse(typed(header, 15, 46, (x, y) => if x == 7 or y >= 40 { "B" } else { "W" }))
   filled = parse(typed(header, 15, 46, (_, _) => "B"))
-
-  // Smoothing takes 0.03 off the filled body's ridge, but the seam has no lower cells beside it.
-  expect is_near(height_at(surface_of(parted), 7, 20), height_at(surface_of(filled), 7, 20), 0.03)
+  expect is_near(height_at(surface_of(parted), 7, 20), height_at(surface_of(filled), 7, 20), 0.001)
 }
 
 test "a stem's edge faces outward, even with more of its letter across a gap" {
