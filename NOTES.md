@@ -42,7 +42,6 @@ None.
   A pixel whose gray comes to just 255 isn't too tall.
 - A part behind is never fuller than if it filled all the room under the parts in front of it.
   A creased one can still be a little higher in places, since its fold is somewhere else.
-- Two pieces that meet at a corner, with parts in front on both sides of it, are one piece.
 - A piece whose outline is nearly all behind other parts still curves down gently toward them.
 - A part that's declared but not drawn is allowed, and so is an overlap between parts that never
   touch. Both count toward a circle. A part in front of itself is a circle of one.

@@ -45,6 +45,8 @@ fn View.is_covered(self, x: Int, y: Int) -> Bool {
   @cells.has(x, y) and @cells.at(x, y) is some(cell) and @is_in_front[cell.letter]
 }
 
+fn View.has_room(self, x: Int, y: Int) -> Bool { @shows(x, y) or @is_covered(x, y) }
+
 // Counts the covered cells that come straight after (x, y).
 fn View.cover_ahead(self, x: Int, y: Int, dx: Int, dy: Int) -> Int {
   var count = 0
@@ -55,8 +57,7 @@ fn View.cover_ahead(self, x: Int, y: Int, dx: Int, dy: Int) -> Int {
 // Returns how far the part has come from its outline to reach (x, y), counting no more than `most`.
 fn View.run_up(self, x: Int, y: Int, dx: Int, dy: Int, most: Int) -> Int {
   for count in 0..most {
-    (u, v) = (x - count * dx, y - count * dy)
-    if not @shows(u, v) and not @is_covered(u, v) { return count }
+    if not @has_room(x - count * dx, y - count * dy) { return count }
   }
 
   most
@@ -70,11 +71,6 @@ fn View.met_ahead(self, x: Int, y: Int, dx: Int, dy: Int) -> (Int, Int)? {
   if @run_up(x, y, dx, dy, cover) + @run_up(u, v, -dx, -dy, cover) >= cover { (u, v) } else { none }
 }
 
-// Says whether parts in front lie on both sides of one of a cell's corners.
-fn View.hides_corner(self, x: Int, y: Int, dx: Int, dy: Int) -> Bool {
-  @is_covered(x + dx, y) and @is_covered(x, y + dy)
-}
-
 // Numbers the cells, so that two have the same number just if they're in the same sheet.
 fn join_pieces(cells: Grid<Cell?>, views: [View]) -> Grid<Int> {
   width = cells.width
@@ -86,12 +82,6 @@ fn join_pieces(cells: Grid<Cell?>, views: [View]) -> Grid<Int> {
       for (dx, dy) in [(1, 0), (0, 1)] {
         (u, v) = view.met_ahead(x, y, dx, dy) else continue
         _ = joined.union(y * width + x, v * width + u)
-      }
-
-      for dx in [-1, 1] {
-        if view.hides_corner(x, y, dx, 1) and view.shows(x + dx, y + 1) {
-          _ = joined.union(y * width + x, (y + 1) * width + x + dx)
-        }
       }
     }
   }
@@ -120,7 +110,7 @@ fn View.places(self, shown: Grid<Int>) -> Set<Place> {
   var cornered = Set<Place>()
   for place in seen {
     for (dx, dy) in corners {
-      if @hides_corner(place.x, place.y, dx, dy) {
+      if @is_covered(place.x + dx, place.y) and @is_covered(place.x, place.y + dy) {
         @fill_corner(edit cornered, straight, place, dx, dy)
       }
     }
@@ -138,7 +128,8 @@ fn View.run_on(self, shown: Grid<Int>, from: Place, dx: Int, dy: Int) -> Int {
 }
 
 // No row or column runs on diagonally past a hidden corner, which would leave a pit there. So each
-// rectangle of `straight` that ends at the corner is reflected through it, as far as it's covered.
+// rectangle of `straight` that ends at the corner is reflected through it, as far as there's room.
+// That's kept within a square, or a leg's whole length would be reflected alongside its own run.
 fn View.fill_corner(
   self,
   edit filled: Set<Place>,
@@ -147,12 +138,14 @@ fn View.fill_corner(
   dx: Int,
   dy: Int,
 ) {
-  var width = @cells.width, row = 0
-  while width > 0 {
+  (x, y) = (from.x, from.y)
+  cover = max(@cover_ahead(x, y, dx, 0), @cover_ahead(x, y, 0, dy))
+  side = min(@run_up(x, y, dx, 0, cover), @run_up(x, y, 0, dy, cover))
+  var width = side, row = 0
+  while width > 0 and row < side {
     for column in 0..width {
       image = from.moved((column + 1) * dx, (row + 1) * dy)
-      if not @is_covered(image.x, image.y)
-          or not straight.has(from.moved(-column * dx, -row * dy)) {
+      if not @has_room(image.x, image.y) or not straight.has(from.moved(-column * dx, -row * dy)) {
         width = column
         break
       }

@@ -33,6 +33,7 @@ test first_sheet {
   "A.AAA/BBBBB/BBBBB"       => "#.AAA/#BBBB/BBBBB"
   "AAAAA/A.AAA/BBBBB"       => "#####/#.###/#B###"
   "AABBB/AABBB/BBBBB/BBBBB" => "####B/####B/####B/####B"
+  "AAABBBB/..BBBBB"         => "######B/..##BBB"
   "A./.A"                   => "#./.A"
   "AB/BA"                   => "##/##"
 }
@@ -50,11 +51,7 @@ test "a part is all of its own cells, and otherwise only under parts in front" (
   for letter, places in sheets.places {
     for place in places {
       cell = cells.at(place.x, place.y) else panic("a part stays inside the silhouette")
-      if cell.letter == letter {
-        expect place == sheets.shown_at(place.x, place.y)
-      } else {
-        expect layers.is_in_front(cell.letter, letter)
-      }
+      expect cell.letter == letter or layers.is_in_front(cell.letter, letter)
     }
   }
 }

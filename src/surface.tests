@@ -418,9 +418,7 @@ test "a leaf keeps its shape between stems that cross it, and each other" (
   expect_same_surface(leaf_behind(shape, (_, _) => false), covered)
 }
 
-test "parts in front put no wall, spike or trench into a leaf, even over its edge" (
-  blobs: [Blob; 2],
-) {
+fn expect_no_puckers(blobs: [Blob]) {
   creased = leaf_behind(:creased, (x, y) => blobs.any(blob => blob.has(x, y)))
   flat = leaf_behind(:flat, (x, y) => blobs.any(blob => blob.has(x, y)))
 
@@ -434,4 +432,79 @@ test "parts in front put no wall, spike or trench into a leaf, even over its edg
       expect normal_at(creased, x, y).z > 0.7
     }
   }
+}
+
+test "parts in front put no wall, spike or trench into a leaf, even over its edge" (
+  blobs: [Blob; 2],
+) {
+  expect_no_puckers(blobs)
+}
+
+test "two parts in front that nearly meet leave no pit between them" {
+  (first, second) = each(
+    (
+      Blob { x: 2, y: 10, radius: 4, is_square: true },
+      Blob { x: 11, y: 0, radius: 5, is_square: true },
+    ),
+    (
+      Blob { x: 0, y: 3, radius: 5, is_square: true },
+      Blob { x: 10, y: 13, radius: 4, is_square: true },
+    ),
+    (
+      Blob { x: 5, y: 4, radius: 6, is_square: true },
+      Blob { x: 16, y: 0, radius: 5, is_square: false },
+    ),
+    (
+      Blob { x: 14, y: 11, radius: 6, is_square: true },
+      Blob { x: 4, y: 11, radius: 3, is_square: false },
+    ),
+  )
+  expect_no_puckers([first, second])
+}
+
+test "legs don't swell where they end behind a body, however many share their letter" {
+  (shape, width) = (each("round", "creased"), each(1..=4))
+  header = "L: {shape}\nB: round\nB in front of L"
+
+  // Two legs come from each side, a letter apart, and are long enough to meet under the body.
+  legs = surface_of(parse(typed(header, 55, 55, (x, y) => {
+    (across, down) = ((x - 27).abs(), (y - 27).abs())
+    if max(across, down) <= 7 { "B" } else if 1 <= min(across, down) <= width { "L" } else { "." }
+  })))
+
+  for x in 28..28 + width {
+    expect is_near(height_at(legs, x, 19), height_at(legs, x, 14), 0.001)
+  }
+}
+
+// Returns the highest point in columns 16 to 19 of a leg that drops `slope` rows in four columns,
+// and goes behind a body at the column `body`.
+fn top_of_leg(width: Int, slope: Int, body: Int) -> F64 {
+  leg = surface_of(parse(typed("L: round\nB: round\nB in front of L", 41, 45, (x, y) => {
+    if x >= body { "B" } else if 0 <= y - x * slope / 4 < width { "L" } else { "." }
+  })))
+
+  var top = 0.0
+  for x in 16..20 {
+    for y in 0..width { top = max(top, height_at(leg, x, x * slope / 4 + y)) }
+  }
+
+  top
+}
+
+test "a leg that slants in behind a body is no fuller there than a straight one as wide" {
+  (width, slope) = (each(2..=4), each(1..=4))
+  (free, straight) = (top_of_leg(width, slope, 41), top_of_leg(width, 0, 41))
+  expect free <= top_of_leg(width, slope, 20) <= straight
+}
+
+test "half a head behind a body is puffed up as a whole one" {
+  header = "H: {each("round", "flat", "creased")}\nB: round\nB in front of H"
+  heads = [8, 30].map(body => parse(typed(header, 30, 30, (x, y) => {
+    is_head = (x - 15).pow(2) + (2 * y - 15).pow(2) / 4 <= 60
+    if y >= body { "B" } else if is_head { "H" } else { "." }
+  })))
+
+  half = surface_of(heads[0], 2)
+  expect_same_surface(surface_of(heads[1], 2), Grid.filled_by(60, 16, (x, y) => half.at(x, y)))
 }
