@@ -42,7 +42,8 @@ None.
   A pixel whose gray comes to just 255 isn't too tall.
 - A part behind is never fuller than if it filled all the room under the parts in front of it.
   A creased one can still be a little higher in places, since its fold is somewhere else.
-- A piece whose outline is nearly all behind other parts still curves down gently toward them.
+- The mirror looks for a part's outline under the parts in front too. So a part that only peeps
+  through a hole runs on as a cross, and is fuller than the hole alone would be.
 - A part that's declared but not drawn is allowed, and so is an overlap between parts that never
   touch. Both count toward a circle. A part in front of itself is a circle of one.
 - If there are several circles, one is named, and a circle of markings comes before one of overlaps.

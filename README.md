@@ -93,13 +93,18 @@ has already come from its outline.** It fills in the corners between those runs,
 the parts in front do. Pieces whose runs meet head on are one piece, and a piece runs right under
 anything that it shows on both sides of.
 
-So a leaf is whole under a beetle that sits on it, or a stem that crosses it. A leg runs on at its own
-width, and half a head is puffed up as a whole one.
+So a leaf is whole under a beetle that sits on it, or a stem that crosses it. A leg that goes straight
+in runs on at its own width, and half a head is puffed up as a whole one.
 
 **The limit** is that two pieces join only if, in some row or column, no more is hidden between them
 than the two have come. A leaf that's cut in two by a band wider than both halves together becomes
 two leaves. It works the other way too: legs that lie along both sides of a body that's no wider
-than they are together become one broad part. Give those different letters.
+than they are together become one broad part, and so do two legs with a bit of body poking out
+between them. Give those different letters.
+
+A mirror also takes a thin part that lies along the edge of a part in front to be half hidden, and so
+fuller. A leg that slants in has some of that in its last letter or two. At 45°, a thin round one is
+about a fifth higher there, and a creased one a third.
 
 ## What's proved and what's tested
 
@@ -148,7 +153,7 @@ Only tested:
 - The shapes: how round, level and smooth they are, where creases fall, that they turn and mirror
   with the drawing, that nothing across a gap bends them, and that the solver settles.
 - Where a part runs on underneath, that a leaf keeps its shape beside what's in front of it, with no
-  wall, spike or trench, and that legs and heads don't swell.
+  wall, spike or trench, and that legs and heads don't swell, within the limit above.
 - Raised and sunken markings: their heights, their slopes, that they never cut through, and that they
   leave other parts and pieces alone.
 - That color.ppm has each letter's color, and that a marking takes its host's.
@@ -162,8 +167,9 @@ Only tested:
 Checked as it runs: that indexes are in range, that heights are finite and not below the ground, and
 that each letter in use has a part.
 
-There's no limit on a grid's size. On four cores the beetle takes 1.5 s at `--scale 32`, and a full
-grid of 512 by 512 letters takes 3 s, or of 1024 by 1024, 30 s. It needs about 120 bytes of memory
-for each pixel of the height map. Each part that's behind another adds to both: a grid of 512 by 512
-with all 26 parts stacked takes 11 s, and 600 bytes for each letter. Bumps on bumps add time: 25 deep,
-all over a grid of 64 by 64, they take 7 s at `--scale 32`.
+There's no limit on a grid's size. On four cores the beetle takes 1 s at `--scale 32`, and a full
+grid of 512 by 512 letters takes 1 s, or of 1024 by 1024, 12 s. It needs about 120 bytes of memory
+for each pixel of the height map, and 60 for each letter. What runs on underneath adds to both: a grid
+of 512 by 512 with all 26 parts stacked, each hiding most of the last, takes 6 s, and 1500 bytes
+for each letter. Bumps on bumps add time: 25 deep, all over a grid of 64 by 64, they take 7 s at
+`--scale 32`.

@@ -1,5 +1,7 @@
 # Reviews
 
+Bugs 1 to 5 below have since been fixed. The questions for the owner stand as built.
+
 ## 2027-01-07, at 2963dc5
 
 I found three bugs, all in the shape of a part that's behind another. Each run exits with 0 and gives
