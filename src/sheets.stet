@@ -141,8 +141,10 @@ fn View.fill_corner(
   (x, y) = (from.x, from.y)
   cover = max(@cover_ahead(x, y, dx, 0), @cover_ahead(x, y, 0, dy))
   side = min(@run_up(x, y, dx, 0, cover), @run_up(x, y, 0, dy, cover))
-  var width = side, row = 0
-  while width > 0 and row < side {
+
+  // There has to be room along the corner's own row and column too, so that no gap is passed.
+  var width = @run_up(x + dx, y, -dx, 0, side)
+  for row in 0..@run_up(x, y + dy, 0, -dy, side) {
     for column in 0..width {
       image = from.moved((column + 1) * dx, (row + 1) * dy)
       if not @has_room(image.x, image.y) or not straight.has(from.moved(-column * dx, -row * dy)) {
@@ -152,7 +154,5 @@ fn View.fill_corner(
 
       filled.add(image)
     }
-
-    row += 1
   }
 }

@@ -204,6 +204,18 @@ test "nor does it where the ground in front spans the gap, at any slope" (
   expect_same_surface(surfaces[1], surfaces[0])
 }
 
+test "a hidden corner isn't filled in past a gap, to what's on its far side" {
+  header =
+    "B: round\nC: round\nD: round\nG: flat\nB in front of C\nC in front of D\nG in front of D"
+  surfaces = [".", each("C", "D")].map(far => {
+    rows = "...B...\n...C...\nGGGDC..\nGGGGGG{far}\nGGGGGGG\nGGGGGGG"
+    surface = surface_of(parse("{header}\ngrid\n{rows}"), 2)
+    Grid.filled_by(10, 6, (x, y) => if y >= 4 and x < 6 { none } else { surface.at(x, y) })
+  })
+
+  expect_same_surface(surfaces[1], surfaces[0])
+}
+
 test "nor does what's drawn across a slanting gap, markings and all" (marked: MarkedDoodle) {
   (heading, rows) = marked.halves()
   drawing = parse(heading + rows)
