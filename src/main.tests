@@ -24,6 +24,16 @@ test "a drawing's maps are saved, at any scale" with scenarios {
   })
 }
 
+test "a drawing from Windows is accepted, with blank lines around its rows" with scenarios {
+  with_drawing(
+    "\u{feff}# A pebble\r\n\r\n  A: round\r\n grid \r\n\r\n\t.Aa \r\n\tAA.\r\n \r\n",
+    () => {
+      stdout = "6 by 4 pixels, with 0.50000 pixels of height to a gray\n"
+      expect run_command("in out -s 2 --gray 0.5") == CommandResult { stdout }
+    },
+  )
+}
+
 test "wrong options and files each have their exit code" with scenarios {
   with_drawing(pebble, () => {
     expect run_command("--help").stdout.contains("usage")
@@ -35,12 +45,24 @@ test "wrong options and files each have their exit code" with scenarios {
     write_file("latin1", concat(["A b", [0xe9], "b: flat\ngrid\nA"]))
     expect run_command("latin1 out")
       == CommandResult { exit_code: 2, stderr: "puff: \"latin1\": it isn't UTF-8 text\n" }
-    write_file("taken", "")
-    expect run_command("in taken").exit_code == 3
+  })
+}
+
+test "a file that has the folder's name is reported, and left alone" with scenarios {
+  contents = each("", "not a folder\n")
+  with_drawing("A: round\ngrid\nAA\n", () => {
+    write_file("taken", contents)
+    failed = run_command("in taken")
+    expect failed.exit_code == 3 and failed.stdout == "" and failed.stderr.contains("taken")
+    expect read_file("taken") == contents
   })
 }
 
 const picture_names = ["height.ppm", "normal.ppm", "preview.ppm", "color.ppm"]
+
+fn is_nothing_saved() -> Bool {
+  picture_names.all(name => read_file_bytes("out/{name}") is none)
+}
 
 test "the drawing is never overwritten, and nothing is saved beside it" with scenarios {
   name = picture_names[each(0..4)]
@@ -103,7 +125,7 @@ test "a mistake is reported with its place" with scenarios {
   with_drawing("A: round\ngrid\nAB", () => {
     stderr = "puff: in: line 3, column 2: part B isn't declared\n"
     expect run_command("in out") == CommandResult { exit_code: 1, stderr }
-    expect read_file_bytes("out/height.ppm") is none
+    expect is_nothing_saved()
   })
 }
 
@@ -117,10 +139,15 @@ test "rows that don't line up as they were typed are refused, and nothing is sav
       "A blocks: round\ngrid\n  AA\n  AA\n\n  AA\n  AA\n",
       "line 5: this line between two rows is blank, but empty cells are dots",
     ),
+    (
+      // The stray mark and the ragged row come earlier, but the indent is reported first.
+      "# A stem\n\nA: round\ngrid\n\n  A?\n  AAA\n\tAA\n",
+      "line 8: this row isn't indented just as the first is, and empty cells are dots",
+    ),
   )
   with_drawing(text, () => {
     expect run_command("in out") == CommandResult { exit_code: 1, stderr: "puff: in: {message}\n" }
-    expect picture_names.all(name => read_file_bytes("out/{name}") is none)
+    expect is_nothing_saved()
   })
 }
 
@@ -142,7 +169,7 @@ test "a circle is refused, and its parts are named" with scenarios {
     stderr = "puff: in: the overlaps go round in a circle: "
       + "H (head) in front of W (wings) in front of L in front of H (head)\n"
     expect run_command("in out") == CommandResult { exit_code: 1, stderr }
-    expect read_file_bytes("out/height.ppm") is none
+    expect is_nothing_saved()
   })
 }
 
@@ -156,6 +183,14 @@ test "a circle of any length is named in full" with scenarios {
     for letter in letters[..size] { stderr.add("{letter} (part {letter}) in front of ") }
     stderr.add("A (part A)\n")
     expect run_command("in out") == CommandResult { exit_code: 1, stderr }
+  })
+}
+
+test "a circle of markings is named before a circle of overlaps" with scenarios {
+  with_drawing("A: round\nA in front of A\nS spot: painted on S\ngrid\nAA\n", () => {
+    stderr = "puff: in: line 3: the markings go round in a circle: S (spot) on S (spot)\n"
+    expect run_command("in out") == CommandResult { exit_code: 1, stderr }
+    expect is_nothing_saved()
   })
 }
 
@@ -238,7 +273,7 @@ test "a mistake with a marking is refused with its line, and nothing is saved" w
   )
   with_drawing(text, () => {
     expect run_command("in out") == CommandResult { exit_code: 1, stderr: "puff: in: {message}\n" }
-    expect picture_names.all(name => read_file_bytes("out/{name}") is none)
+    expect is_nothing_saved()
   })
 }
 
@@ -246,6 +281,15 @@ test "a mistake with a marking is refused with its line, and nothing is saved" w
 fn saved_gray(width: Int, height: Int, x: Int, y: Int) -> Int {
   file = read_file_bytes("out/height.ppm") else panic("the height map was saved")
   file[file.size - 3 * width * height + 3 * (width * y + x)]
+}
+
+test "an overlap carries through a part that isn't drawn" with scenarios {
+  parts = "A tile: flat\nB not drawn: round\nC slab: flat 300%"
+  with_drawing(rings("{parts}\nA in front of B\nB in front of C", "AAAACCCC"), () => {
+    stdout = "15 by 15 pixels, with 0.01416 pixels of height to a gray\n"
+    expect run_command("in out") == CommandResult { stdout }
+    expect saved_gray(15, 15, 4, 7) > saved_gray(15, 15, 3, 7)
+  })
 }
 
 test "with --gray, a plate is the same gray alone and beside a ball" with scenarios {
@@ -273,6 +317,14 @@ test "the pixels that are too tall are counted, if there are any" with scenarios
   })
 }
 
+test "a height of just 255 steps is too tall, since the ground is gray 1" with scenarios {
+  with_drawing(rings("P plate: flat 663%", "PPPP"), () => {
+    stdout = "7 by 7 pixels, with 0.02600 pixels of height to a gray\n"
+      + "pixels too tall for the grays: 21\n"
+    expect run_command("in out --gray 0.026") == CommandResult { stdout }
+  })
+}
+
 const winged = "W wings: round\nH head: round\nW in front of H\ngrid\n.HHH.\nWWWWW\nWWWWW\n.WWW."
 
 test "an overlap is kept with --gray, or else refused with no file touched" with scenarios {
@@ -289,11 +341,20 @@ test "an overlap is kept with --gray, or else refused with no file touched" with
   })
 }
 
+test "an overlap that's lost at a corner is refused with its place in the grid" with scenarios {
+  with_drawing("W wings: round\nH head: round\nW in front of H\ngrid\nW..\n.HH\n", () => {
+    stderr = "puff: in: W (wings) can't be shown in front of H (head), which reaches gray 255 at "
+      + "row 2, column 2 of the grid, so choose a larger --gray\n"
+    expect run_command("in out --scale 3 --gray 0.001") == CommandResult { exit_code: 1, stderr }
+    expect is_nothing_saved()
+  })
+}
+
 test "a wrong --gray is named, and nothing is saved" with scenarios {
   value = each("0", "0.123456", "1000.00001", "-1", "1e2", "tall", "")
   with_drawing(pebble, () => {
     refused = run_command("in out --gray {value}")
     expect refused.exit_code == 2 and refused.stdout == "" and refused.stderr.contains("--gray")
-    expect picture_names.all(name => read_file_bytes("out/{name}") is none)
+    expect is_nothing_saved()
   })
 }
