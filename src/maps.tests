@@ -1,33 +1,48 @@
 import ./drawing { capital }
 import ./parse { parse }
-import ./samples { Doodle, MarkedDoodle, disc, first_marking, is_near, typed }
+import ./samples { Doodle, MarkedDoodle, SmallScale, disc, first_marking, is_near, typed }
 
-type SmallScale = Int where 1 <= it <= 3
-
-test "the height map keeps the typed silhouette and the declared order" (
-  doodle: Doodle,
-  scale: SmallScale,
+// Checks the pictures against the rows as they were typed: each is black just at the dots, and a
+// part in front is a lighter gray wherever it touches the part behind.
+fn expect_silhouette_and_order(
+  pictures: Maps,
+  grid: Str,
+  scale: Scale,
+  overlaps: [(Int, Int)],
+  part_of: fn(Int) -> Int,
 ) {
-  text = doodle.text()
-  rows = (text.cut_text("grid\n").1 else panic("a doodle has a grid")).upper_ascii()
-    .lines()
-    .map(line => "{line}")
-  heights = make(parse(text), scale).height
+  rows = grid.upper_ascii().lines().map(line => "{line}")
+  heights = pictures.height
   expect heights.width == rows[0].size * scale and heights.height == rows.size * scale
   for y in 0..heights.height {
     for x in 0..heights.width {
       here = Int(rows[y / scale][x / scale])
-      expect (heights.at(x, y) == black) == (here == '.')
+      pixels = [
+        heights.at(x, y),
+        pictures.normal.at(x, y),
+        pictures.preview.at(x, y),
+        pictures.color.at(x, y),
+      ]
+      for pixel in pixels { expect (pixel == black) == (here == '.') }
       for step in 0..9 {
         (u, v) = (x + step % 3 - 1, y + step / 3 - 1)
         if not heights.has(u, v) { continue }
         there = Int(rows[v / scale][u / scale])
-        if doodle.overlaps().has((here - 'A', there - 'A')) {
+        if overlaps.has((part_of(here - 'A'), part_of(there - 'A'))) {
           expect heights.at(x, y)[0] > heights.at(u, v)[0]
         }
       }
     }
   }
+}
+
+test "the pictures keep the typed silhouette and the declared order" (
+  doodle: Doodle,
+  scale: SmallScale,
+) {
+  (heading, grid) = doodle.halves()
+  pictures = make(parse(heading + grid), scale)
+  expect_silhouette_and_order(pictures, grid, scale, doodle.overlaps(), letter => letter)
 }
 
 test "the grays span the height, and say how many pixels that is" {
@@ -189,25 +204,14 @@ test "markings keep the silhouette, and share their parts' overlaps" (
   scale: SmallScale,
 ) {
   (heading, grid) = marked.halves()
-  rows = grid.upper_ascii().lines().map(line => "{line}")
-  Maps { height: heights, normal, preview: sheet, color, .. } = make(parse(heading + grid), scale)
-  for y in 0..heights.height {
-    for x in 0..heights.width {
-      here = Int(rows[y / scale][x / scale])
-      for pixel in [heights.at(x, y), normal.at(x, y), sheet.at(x, y), color.at(x, y)] {
-        expect (pixel == black) == (here == '.')
-      }
-
-      for step in 0..9 {
-        (u, v) = (x + step % 3 - 1, y + step / 3 - 1)
-        if not heights.has(u, v) { continue }
-        there = Int(rows[v / scale][u / scale])
-        if marked.doodle.overlaps().has((marked.part(here - 'A'), marked.part(there - 'A'))) {
-          expect heights.at(x, y)[0] > heights.at(u, v)[0]
-        }
-      }
-    }
-  }
+  pictures = make(parse(heading + grid), scale)
+  expect_silhouette_and_order(
+    pictures,
+    grid,
+    scale,
+    marked.doodle.overlaps(),
+    it => marked.part(it),
+  )
 }
 
 fn gray_height(text: Str) -> GrayHeight { GrayHeight.read(text) else panic("that's a height") }
@@ -309,21 +313,7 @@ test "a chosen gray keeps the silhouette, the order, the normals and the colors"
   }
 
   expect chosen.normal.rows == fitted.normal.rows and chosen.color.rows == fitted.color.rows
-  heights = chosen.height
-  for y in 0..heights.height {
-    for x in 0..heights.width {
-      here = Int(rows[y / scale][x / scale])
-      expect (heights.at(x, y) == black) == (here == '.')
-      for step in 0..9 {
-        (u, v) = (x + step % 3 - 1, y + step / 3 - 1)
-        if not heights.has(u, v) { continue }
-        there = Int(rows[v / scale][u / scale])
-        if marked.doodle.overlaps().has((marked.part(here - 'A'), marked.part(there - 'A'))) {
-          expect heights.at(x, y)[0] > heights.at(u, v)[0]
-        }
-      }
-    }
-  }
+  expect_silhouette_and_order(chosen, grid, scale, marked.doodle.overlaps(), it => marked.part(it))
 }
 
 test "a height of just so many steps gets all of them, and one a hair less doesn't" {

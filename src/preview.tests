@@ -1,7 +1,7 @@
 import ./layers { arrange }
 import ./maps
 import ./parse { parse }
-import ./samples { Doodle, disc, typed }
+import ./samples { Doodle, SmallScale, disc, typed }
 
 fn sheet_of(drawing: Drawing, scale: Scale = 1) -> Picture { maps.make(drawing, scale).preview }
 
@@ -59,8 +59,6 @@ test "a shadow is as many letters long at any scale" {
     expect last_in_shadow == if light.x == 0 or light.y == 0 { 10 } else { 8 }
   }
 }
-
-type SmallScale = Int where 1 <= it <= 3
 
 // Follows a ray from the pixel all the way to the light. Returns how far, in letters, the surface
 // rises above that ray at most. A ray climbs 4 for every 5 that it goes across.

@@ -16,6 +16,8 @@ pub fn disc(settings: Str, radius: Int) -> Drawing {
   }))
 }
 
+pub type SmallScale = Int where 1 <= it <= 3
+
 table Ink     | text: Str {
   blank       | "."
   a           | "A"
@@ -65,6 +67,13 @@ pub fn Doodle.text(self) -> Text {
   })
 }
 
+// Returns the text down to the `grid` line, and the rows after it.
+pub fn Doodle.halves(self) -> (Text, Text) {
+  text = @text()
+  (heading, some(grid)) = text.cut_text("grid\n") else panic("a doodle has a grid")
+  ("{heading}grid\n", "{grid}")
+}
+
 // Any letter before the marking's own can be its host, so there's no circle.
 data Mark { finish: Finish, puff: Puff, host_choice: u8 }
 
@@ -94,8 +103,7 @@ pub fn MarkedDoodle.halves(self) -> (Text, Text) {
     markings.add("{capital(letter)}: {finish.name} on {capital(@host(letter))} {puff}\n")
   }
 
-  plain = @doodle.text()
-  (heading, some(grid)) = plain.cut_text("grid\n") else panic("a doodle has a grid")
+  (heading, grid) = @doodle.halves()
   var rows = ""
   for y, row in grid.lines() {
     for x, ink in row.bytes {
@@ -109,7 +117,7 @@ pub fn MarkedDoodle.halves(self) -> (Text, Text) {
     rows.push('\n')
   }
 
-  ("{markings}{heading}grid\n", rows)
+  (markings + heading, rows)
 }
 
 pub fn is_near(actual: F64, expected: F64, margin: F64) -> Bool {
