@@ -1,7 +1,7 @@
 // These tests run the real main on a simulated machine.
 import server/scenarios { CommandResult, read_file, read_file_bytes, run_command, write_file }
 import ./drawing { capital }
-import ./samples { typed }
+import ./samples { rings }
 
 // Runs a test's commands on a machine that has this drawing in the file "in".
 fn with_drawing(text: Str, scene: fn()) {
@@ -229,14 +229,6 @@ test "painted spots change the colors, and nothing else" with scenarios {
     same =
       picture_names.filter(name => read_file_bytes("out/{name}") == read_file_bytes("bare/{name}"))
     expect same == ["height.ppm", "normal.ppm"]
-  })
-}
-
-// A square of rings, whose letters are given from the middle outward.
-fn rings(header: Str, letters: Str) -> Text {
-  middle = letters.size - 1
-  typed(header, 2 * middle + 1, 2 * middle + 1, (x, y) => {
-    "{Char(letters[max((x - middle).abs(), (y - middle).abs())])}"
   })
 }
 

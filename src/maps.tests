@@ -1,6 +1,6 @@
 import ./drawing { capital }
 import ./parse { parse }
-import ./samples { Doodle, MarkedDoodle, SmallScale, disc, first_marking, is_near, typed }
+import ./samples { Doodle, MarkedDoodle, SmallScale, disc, first_marking, is_near, rings, typed }
 
 // Checks the pictures against the rows as they were typed: each is black just at the dots, and a
 // part in front is a lighter gray wherever it touches the part behind.
@@ -328,10 +328,7 @@ test "a height of just so many steps gets all of them, and one a hair less doesn
 
 test "raised and sunken markings count toward a chosen gray" {
   (marking, expected) = each(("raised on P 40%", 49), ("sunken on P 60%", 29), ("painted on P", 41))
-  text = typed("P: flat\nM: {marking}", 13, 13, (x, y) => {
-    if 4 <= x <= 8 and 4 <= y <= 8 { "M" } else { "P" }
-  })
-
+  text = rings("P: flat\nM: {marking}", "MMMPPPP")
   expect make(parse(text), 4, gray_height("0.1")).height.at(26, 26)[0] == expected
 }
 

@@ -2,7 +2,7 @@ import ./drawing { Cell, Drawing }
 import ./grid { Grid }
 import ./layers { arrange }
 import ./parse { parse }
-import ./samples { Doodle, disc, is_near, typed }
+import ./samples { Doodle, disc, is_near, rings, typed }
 import ./sheets { Sheets }
 
 // The bulge that's seen at each cell, which is 0 where nothing is drawn.
@@ -43,10 +43,7 @@ test "a stem keeps its full bulge where it goes behind another, and only there" 
 test "a part that's covered all the way round is still held down" {
   // It runs on as a cross with arms that are 3 wide, so past a point a wider ring adds nothing.
   (reach, bulge) = each((1, 2.25), (2, 4.5), (20, 7.078), (40, 7.078))
-  text = typed("A: round\nB: round\nB in front of A", 2 * reach + 1, 2 * reach + 1, (x, y) => {
-    if x == reach and y == reach { "A" } else { "B" }
-  })
-
+  text = rings("A: round\nB: round\nB in front of A", "A" + "B".repeat(reach))
   expect is_near(bulges_of(parse(text)).at(reach, reach), bulge, 0.001)
 }
 

@@ -1,7 +1,7 @@
 import ./layers { arrange }
 import ./maps
 import ./parse { parse }
-import ./samples { Doodle, SmallScale, disc, typed }
+import ./samples { Doodle, SmallScale, disc, rings }
 
 fn sheet_of(drawing: Drawing, scale: Scale = 1) -> Picture { maps.make(drawing, scale).preview }
 
@@ -30,10 +30,7 @@ test "each panel shows a ball bright on the side of its own light" {
 
 test "a part in front casts a shadow away from the light" {
   header = "A: flat gray\nB: flat 400%\nB in front of A"
-  picture = sheet_of(parse(typed(header, 21, 21, (x, y) => {
-    if 8 <= x <= 12 and 8 <= y <= 12 { "B" } else { "A" }
-  })))
-
+  picture = sheet_of(parse(rings(header, "BBBAAAAAAAA")))
   for light in each_side() {
     near = brightness(picture, light, 10 + 3 * light.x, 10 + 3 * light.y)
     far = brightness(picture, light, 10 - 3 * light.x, 10 - 3 * light.y)
@@ -44,8 +41,7 @@ test "a part in front casts a shadow away from the light" {
 test "a shadow is as many letters long at any scale" {
   scale: Scale = each(1, 3, 5)
   header = "A: flat gray\nB: flat 730%\nB in front of A"
-  text = typed(header, 41, 41, (x, y) => if 16 <= x <= 24 and 16 <= y <= 24 { "B" } else { "A" })
-  picture = sheet_of(parse(text), scale)
+  picture = sheet_of(parse(rings(header, "BBBBB" + "A".repeat(16))), scale)
   middle = 20 * scale + scale / 2
   for light in each_side() {
     // The brightness at each letter, from the middle of the block away from the light.
@@ -141,13 +137,7 @@ test "a painted cell is lit just as its part would be in that color" {
 
 test "a single raised letter is bright toward the light, and a sunken one away from it" {
   (finish, sign) = each(("raised", 1), ("sunken", -1))
-  text = typed("A: flat gray\nM: {finish} on A", 15, 15, (x, y) => if x == 7 and y == 7 {
-    "M"
-  } else {
-    "A"
-  })
-
-  picture = sheet_of(parse(text))
+  picture = sheet_of(parse(rings("A: flat gray\nM: {finish} on A", "MAAAAAAA")))
   for light in each_side() {
     near = brightness(picture, light, 7 + light.x, 7 + light.y)
     far = brightness(picture, light, 7 - light.x, 7 - light.y)
@@ -156,12 +146,7 @@ test "a single raised letter is bright toward the light, and a sunken one away f
 }
 
 test "a single tall letter casts a shadow on the level plate beyond it" {
-  text = typed("A: flat gray\nM: raised on A 1000%", 15, 15, (x, y) => if x == 7 and y == 7 {
-    "M"
-  } else {
-    "A"
-  })
-
-  (picture, left) = (sheet_of(parse(text)), Light { x: -1, y: 0 })
+  picture = sheet_of(parse(rings("A: flat gray\nM: raised on A 1000%", "MAAAAAAA")))
+  left = Light { x: -1, y: 0 }
   expect brightness(picture, left, 9, 7) < brightness(picture, left, 5, 7) - 30
 }

@@ -16,6 +16,15 @@ pub fn disc(settings: Str, radius: Int) -> Drawing {
   }))
 }
 
+// A square of rings, whose letters are given from the middle outward. So "MMA" is 5 across,
+// with a block of M that's 3 across.
+pub fn rings(header: Str, letters: Str) -> Text {
+  middle = letters.size - 1
+  typed(header, 2 * middle + 1, 2 * middle + 1, (x, y) => {
+    "{Char(letters[max((x - middle).abs(), (y - middle).abs())])}"
+  })
+}
+
 pub type SmallScale = Int where 1 <= it <= 3
 
 table Ink     | text: Str {

@@ -1,7 +1,7 @@
 import ./drawing { Shape, capital }
 import ./layers { arrange }
 import ./parse { parse }
-import ./samples { Doodle, MarkedDoodle, disc, first_marking, is_near, typed }
+import ./samples { Doodle, MarkedDoodle, disc, first_marking, is_near, rings, typed }
 
 fn surface_of(drawing: Drawing, scale: Scale = 1) -> Grid<Texel?> {
   sample(drawing, arrange(drawing.overlaps), scale)
@@ -236,19 +236,11 @@ test "nor does what's drawn across a slanting gap, markings and all" (marked: Ma
   }
 }
 
-// A square of A, 15 across, whose cells within `reach` of the middle are `ink`.
-fn badge(header: Str, ink: Str, reach: Int, scale: Scale = 1) -> Grid<Texel?> {
-  text = typed(header, 15, 15, (x, y) => {
-    if max((x - 7).abs(), (y - 7).abs()) <= reach { ink } else { "A" }
-  })
-
-  surface_of(parse(text), scale)
-}
-
 test "a marking follows its host's curve by its own amount, whatever the host's puff" {
   (settings, amount) = each(("raised on A", 0.5), ("raised on A 300%", 1.5), ("sunken on A", -0.5))
   header = "A: {each("round 50%", "flat 300%", "creased")}\nM: {settings}"
-  (plain, marked) = (badge(header, "A", 3, 2), badge(header, "M", 3, 2))
+  plain = surface_of(parse(rings(header, "AAAAAAAA")), 2)
+  marked = surface_of(parse(rings(header, "MMMMAAAA")), 2)
   for y in 0..30 {
     for x in 0..30 {
       reach = max((x / 2 - 7).abs(), (y / 2 - 7).abs())
@@ -262,22 +254,24 @@ test "a marking follows its host's curve by its own amount, whatever the host's 
 }
 
 // The height in the middle of M, on a plate that's 1 thick. No other marking is drawn.
-fn badge_height(markings: Str) -> F64 { height_at(badge("A: flat\n{markings}", "M", 2), 7, 7) }
+fn height_on_plate(markings: Str) -> F64 {
+  height_at(surface_of(parse(rings("A: flat\n{markings}", "MMMAAAAA"))), 7, 7)
+}
 
 test "bumps add up along a chain, and a sunken one takes at most half of its host" {
-  expect badge_height("M: sunken on A 50%") == 0.75
-  expect badge_height("M: sunken on A 1000%") == 0.5
-  expect badge_height("M: painted on B\nB: raised on A") == 1.5
-  expect badge_height("M: raised on B\nB: painted on A") == 1.5
-  expect badge_height("M: raised on B\nB: raised on A 200%") == 2.5
-  expect badge_height("M: sunken on B 1000%\nB: raised on A 400%") == 1.5
-  expect badge_height("M: raised on B 400%\nB: sunken on A 1000%") == 2.5
-  expect badge_height("M: sunken on B\nB: sunken on A") == 0.25
+  expect height_on_plate("M: sunken on A 50%") == 0.75
+  expect height_on_plate("M: sunken on A 1000%") == 0.5
+  expect height_on_plate("M: painted on B\nB: raised on A") == 1.5
+  expect height_on_plate("M: raised on B\nB: painted on A") == 1.5
+  expect height_on_plate("M: raised on B\nB: raised on A 200%") == 2.5
+  expect height_on_plate("M: sunken on B 1000%\nB: raised on A 400%") == 1.5
+  expect height_on_plate("M: raised on B 400%\nB: sunken on A 1000%") == 2.5
+  expect height_on_plate("M: sunken on B\nB: sunken on A") == 0.25
 }
 
 test "a single letter tilts the normals all around it" {
   (finish, sign) = each(("raised", 1.0), ("sunken", -1.0))
-  dot = badge("A: flat\nM: {finish} on A", "M", 0)
+  dot = surface_of(parse(rings("A: flat\nM: {finish} on A", "MAAAAAAA")))
   expect is_near(height_at(dot, 7, 7), 1.0 + sign * 0.5 * 4.0 / 9.0, 0.001)
   for (x, y) in [(1, 0), (-1, 0), (0, 1), (0, -1)] {
     expect sign * normal_at(dot, 7 + x, 7 + y).dot(vec3(F64(x), F64(-y), 0.0)) > 0.1
@@ -285,7 +279,7 @@ test "a single letter tilts the normals all around it" {
 }
 
 test "a marking's edge is a smooth slope" {
-  boss = badge("A: flat\nM: raised on A", "M", 2, 8)
+  boss = surface_of(parse(rings("A: flat\nM: raised on A", "MMMAAAAA")), 8)
   for x in 24..60 {
     expect 0.0 <= height_at(boss, x + 1, 60) - height_at(boss, x, 60) < 0.05
     expect is_near(normal_at(boss, x + 1, 60).x, normal_at(boss, x, 60).x, 0.06)
