@@ -1,10 +1,12 @@
 import ./drawing { capital }
 import ./parse { parse }
-import ./samples { Doodle, MarkedDoodle, SmallScale, disc, first_marking, is_near, rings, typed }
+import ./samples {
+  Doodle, MarkedDoodle, SmallScale, disc, first_marking, gray_height, is_near, rings, typed,
+}
 
 // Checks the pictures against the rows as they were typed: each is black just at the dots, and a
 // part in front is a lighter gray wherever it touches the part behind.
-fn expect_silhouette_and_order(
+pub fn expect_silhouette_and_order(
   pictures: Maps,
   grid: Str,
   scale: Scale,
@@ -214,8 +216,6 @@ test "markings keep the silhouette, and share their parts' overlaps" (
   )
 }
 
-fn gray_height(text: Str) -> GrayHeight { GrayHeight.read(text) else panic("that's a height") }
-
 test "a plate has the gray that was asked for, whatever is beside it" {
   beside = each(".", "A")
   (scale, height, expected) =
@@ -332,32 +332,6 @@ test "raised and sunken markings count toward a chosen gray" {
   expect make(parse(text), 4, gray_height("0.1")).height.at(26, 26)[0] == expected
 }
 
-// A square leaf of L with a tear down its diagonal, which stops after `length` rows.
-fn torn_leaf(shape: Str, far_half: Str, length: Int) -> Maps {
-  text = typed("L: {shape}\nM: {shape}", 21, 21, (x, y) => {
-    if x == y and y < length { "." } else if x > y { far_half } else { "L" }
-  })
-
-  make(parse(text), 8, gray_height("0.2"))
-}
-
-test "a torn leaf falls toward a slanting tear, and faces it" {
-  leaf = torn_leaf("creased", "L", 21)
-  expect leaf.height.rows[80][74..80].map(pixel => pixel[0]) == [21, 19, 18, 16, 15, 14]
-  expect leaf.normal.rows[80][74..80].map(pixel => pixel[0]) == [167, 164, 161, 159, 157, 156]
-}
-
-test "no shape climbs toward a tear, even one that leaves the leaf in one piece" {
-  leaf = torn_leaf(each("round", "flat", "creased"), "L", each(15, 21))
-  for y in 32..96 {
-    edge = y / 8 * 8
-    for x in edge - 8..edge {
-      expect leaf.height.at(x, y)[0] <= leaf.height.at(x - 1, y)[0]
-      expect leaf.normal.at(x, y)[0] >= 128
-    }
-  }
-}
-
 // The maps of a square leaf with a round part in front of it, and of the whole leaf.
 data Leaf { covered: Maps, whole: Maps, shows: Grid<Bool> }
 
@@ -427,17 +401,4 @@ test "a leaf doesn't sink on the smaller side of a stem" {
   }
 
   leaf.expect_whole()
-}
-
-test "a stem isn't bent by its own letter across a gap, just before it goes behind a part" {
-  header = "A: round\nC: round\nG: flat\nG in front of A, C"
-  normals = ["A", "C"].map(slab => {
-    text = typed(header, 32, 31, (x, y) => {
-      if y == 30 { "G" } else if x == 0 { "A" } else if x == 1 { "." } else { "{slab}" }
-    })
-
-    make(parse(text), 8, gray_height("1")).normal.at(7, 239)
-  })
-
-  expect normals[0] == normals[1] and is_near(F64(normals[0][0]), 185.0, 2.0)
 }

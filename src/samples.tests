@@ -1,5 +1,6 @@
 // Drawings that several modules' tests use.
 import ./drawing { Drawing, Puff, Shape, capital }
+import ./gray { GrayHeight }
 import ./markings { Finish }
 import ./parse { parse }
 
@@ -26,6 +27,8 @@ pub fn rings(header: Str, letters: Str) -> Text {
 }
 
 pub type SmallScale = Int where 1 <= it <= 3
+
+pub fn gray_height(text: Str) -> GrayHeight { GrayHeight.read(text) else panic("that's a height") }
 
 table Ink     | text: Str {
   blank       | "."

@@ -3,16 +3,27 @@ import ./layers { arrange }
 import ./parse { parse }
 import ./samples { Doodle, MarkedDoodle, disc, first_marking, is_near, rings, typed }
 
-fn surface_of(drawing: Drawing, scale: Scale = 1) -> Grid<Texel?> {
+pub fn surface_of(drawing: Drawing, scale: Scale = 1) -> Grid<Texel?> {
   sample(drawing, arrange(drawing.overlaps), scale)
 }
 
-fn height_at(surface: Grid<Texel?>, x: Int, y: Int) -> F64 {
+pub fn height_at(surface: Grid<Texel?>, x: Int, y: Int) -> F64 {
   F64(surface.at(x, y)?.height else panic("the pixel is drawn")) / F64(units_per_cell)
 }
 
-fn normal_at(surface: Grid<Texel?>, x: Int, y: Int) -> Vec3<F64> {
+pub fn normal_at(surface: Grid<Texel?>, x: Int, y: Int) -> Vec3<F64> {
   (surface.at(x, y)?.normal else panic("the pixel is drawn")).to_f64()
+}
+
+// Wherever `expected` is drawn, `actual` has its height and its normal.
+pub fn expect_same_surface(actual: Grid<Texel?>, expected: Grid<Texel?>) {
+  for y in 0..expected.height {
+    for x in 0..expected.width {
+      if expected.at(x, y) is none { continue }
+      expect is_near(height_at(actual, x, y), height_at(expected, x, y), 0.001)
+      expect normal_at(actual, x, y).dot(normal_at(expected, x, y)) > 0.9999
+    }
+  }
 }
 
 test "a round disc becomes half a ball" {
@@ -148,93 +159,7 @@ test "a body that shows between two wing cases is as tall as if it filled the be
   expect is_near(height_at(surface_of(parted), 7, 20), height_at(surface_of(filled), 7, 20), 0.001)
 }
 
-test "a stem's edge faces outward, even with more of its letter across a gap" {
-  // With a foot, the stem and the slab are one piece, and the gap is a slit.
-  foot = each(".", "A")
-  text =
-    typed("A: round", 44, 41, (x, y) => if x != 1 { "A" } else if y == 40 { foot } else { "." })
-  stem = surface_of(parse(text), 4)
-  expect normal_at(stem, 3, 82).x > 0.4
-  expect is_near(normal_at(stem, 3, 82).x, -normal_at(stem, 0, 82).x, 0.001)
-}
-
-// Wherever `expected` is drawn, `actual` has its height and its normal.
-fn expect_same_surface(actual: Grid<Texel?>, expected: Grid<Texel?>) {
-  for y in 0..expected.height {
-    for x in 0..expected.width {
-      if expected.at(x, y) is none { continue }
-      expect is_near(height_at(actual, x, y), height_at(expected, x, y), 0.001)
-      expect normal_at(actual, x, y).dot(normal_at(expected, x, y)) > 0.9999
-    }
-  }
-}
-
-test "what's drawn across a gap doesn't change a surface" (doodle: Doodle, other: Doodle) {
-  drawing = parse(doodle.text())
-  (own, beside) = (drawing.cells, parse(other.text()).cells)
-  both = Grid.filled_by(own.width + 1 + beside.width, own.height, (x, y) => {
-    if own.has(x, y) { return own.at(x, y) }
-    beside_x = x - own.width - 1
-    if beside.has(beside_x, y) { beside.at(beside_x, y) } else { none }
-  })
-
-  expect_same_surface(surface_of(Drawing { ..drawing, cells: both }, 2), surface_of(drawing, 2))
-}
-
 type Few = Int where 0 <= it < 4
-
-test "nor does it where the ground in front spans the gap, at any slope" (
-  doodle: Doodle,
-  slope: Few,
-) {
-  drawing = parse("G: flat\nG in front of A B C D\n{doodle.text()}")
-  own = drawing.cells
-  surfaces = [false, true].map(has_twin => {
-    // The far side is a mirror image, so that each letter at the gap faces more of itself.
-    cells: Grid<Cell?> = Grid.filled_by(2 * own.width + 1, 20, (x, y) => {
-      if y >= 3 + x * slope / 3 { return Cell { letter: 6, is_crease: false } }
-      if x < own.width { return own.at(x, y % own.height) }
-      if x > own.width and has_twin { own.at(2 * own.width - x, y % own.height) } else { none }
-    })
-
-    surface = surface_of(Drawing { ..drawing, cells }, 2)
-    Grid.filled_by(2 * own.width, surface.height, (x, y) => surface.at(x, y))
-  })
-
-  expect_same_surface(surfaces[1], surfaces[0])
-}
-
-test "a hidden corner isn't filled in past a gap, to what's on its far side" {
-  header =
-    "B: round\nC: round\nD: round\nG: flat\nB in front of C\nC in front of D\nG in front of D"
-  surfaces = [".", each("C", "D")].map(far => {
-    rows = "...B...\n...C...\nGGGDC..\nGGGGGG{far}\nGGGGGGG\nGGGGGGG"
-    surface = surface_of(parse("{header}\ngrid\n{rows}"), 2)
-    Grid.filled_by(10, 6, (x, y) => if y >= 4 and x < 6 { none } else { surface.at(x, y) })
-  })
-
-  expect_same_surface(surfaces[1], surfaces[0])
-}
-
-test "nor does what's drawn across a slanting gap, markings and all" (marked: MarkedDoodle) {
-  (heading, rows) = marked.halves()
-  drawing = parse(heading + rows)
-  cells = drawing.cells
-  for tear in 1..cells.width + cells.height - 2 {
-    torn: Grid<Cell?> = Grid.filled_by(cells.width, cells.height, (x, y) => {
-      if x + y == tear { none } else { cells.at(x, y) }
-    })
-
-    half: Grid<Cell?> = Grid.filled_by(cells.width, cells.height, (x, y) => {
-      if x + y >= tear { none } else { cells.at(x, y) }
-    })
-
-    expect_same_surface(
-      surface_of(Drawing { ..drawing, cells: torn }, 2),
-      surface_of(Drawing { ..drawing, cells: half }, 2),
-    )
-  }
-}
 
 test "a marking follows its host's curve by its own amount, whatever the host's puff" {
   (settings, amount) = each(("raised on A", 0.5), ("raised on A 300%", 1.5), ("sunken on A", -0.5))
