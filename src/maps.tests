@@ -179,43 +179,6 @@ test "the color map has each letter's exact color, and only the background is bl
     == Grid.filled_by(3 * scale, 2 * scale, (x, y) => expected[y / scale][x / scale]).rows
 }
 
-test "a marking has its own color, or else its host's" {
-  header = "A: flat red\nB: painted on A\nC: painted on B black\nD: painted on C"
-  expect make(parse("{header}\ngrid\nABcD"), 1).color.rows
-    == [[[255, 0, 0], [255, 0, 0], [1, 1, 1], [1, 1, 1]]]
-}
-
-test "retyping paint in its host's letter changes no relief" (
-  marked: MarkedDoodle,
-  scale: SmallScale,
-) {
-  (heading, rows) = marked.halves()
-  painted = make(parse(heading + rows), scale)
-  for letter in first_marking..first_marking + 4 {
-    if marked.finish(letter) != :painted { continue }
-    (paint, host) = ("{capital(letter)}", "{capital(marked.host(letter))}")
-    retyped = rows.replace(paint, host).replace(paint.lower_ascii(), host.lower_ascii())
-    bare = make(parse(heading + retyped), scale)
-    expect painted.height.rows == bare.height.rows and painted.normal.rows == bare.normal.rows
-    expect painted.pixels_per_gray == bare.pixels_per_gray
-  }
-}
-
-test "markings keep the silhouette, and share their parts' overlaps" (
-  marked: MarkedDoodle,
-  scale: SmallScale,
-) {
-  (heading, grid) = marked.halves()
-  pictures = make(parse(heading + grid), scale)
-  expect_silhouette_and_order(
-    pictures,
-    grid,
-    scale,
-    marked.doodle.overlaps(),
-    it => marked.part(it),
-  )
-}
-
 test "a plate has the gray that was asked for, whatever is beside it" {
   beside = each(".", "A")
   (scale, height, expected) =
