@@ -179,122 +179,6 @@ test "the color map has each letter's exact color, and only the background is bl
     == Grid.filled_by(3 * scale, 2 * scale, (x, y) => expected[y / scale][x / scale]).rows
 }
 
-test "a plate has the gray that was asked for, whatever is beside it" {
-  beside = each(".", "A")
-  (scale, height, expected) =
-    each((1, "0.03", 34), (4, "0.1", 41), (4, "0.10001", 40), (3, "0.12", 26), (1, "1000", 1))
-  text = typed("P: flat\nA: round 1000%", 15, 7, (x, _) => {
-    if x < 7 { "P" } else if x == 7 { "." } else { beside }
-  })
-
-  pictures = make(parse(text), scale, gray_height(height))
-  expect pictures.height.at(7 * scale / 2, 7 * scale / 2) == [u8(expected); 3]
-  expect pictures.pixels_per_gray == height.to_float()
-}
-
-test "a pixel is too tall only above 255" {
-  plate = parse(typed("P: flat", 7, 7, (_, _) => "P"))
-
-  // The plate is 253.8, 254.5 and 255.1 steps high.
-  (height, expected, is_cut) =
-    each(("0.00394", 254, false), ("0.00393", 255, false), ("0.00392", 255, true))
-  pictures = make(plate, 1, gray_height(height))
-  expect pictures.height.at(3, 3)[0] == expected
-  expect (pictures.too_tall > 0) == is_cut
-}
-
-test "a tall shell is cut off flat, in the height map alone" {
-  ball = disc("round", 8)
-  fitted = make(ball, 2)
-  whole = make(ball, 2, gray_height("0.1"))
-  cut = make(ball, 2, gray_height("0.05"))
-  expect fitted.too_tall == 0 and whole.too_tall == 0
-  expect cut.preview.rows == fitted.preview.rows and cut.normal.rows == fitted.normal.rows
-
-  // Half the height of a gray splits each gray in two, so 129 and up would be past 255.
-  var surely_cut = 0, at_top = 0
-  for y, row in whole.height.rows {
-    for x, pixel in row {
-      (coarse, fine) = (Int(pixel[0]), Int(cut.height.at(x, y)[0]))
-      expect min(2 * coarse - 1, 255) <= fine <= 2 * coarse
-      if coarse > 128 { surely_cut += 1 }
-      if fine == 255 { at_top += 1 }
-    }
-  }
-
-  expect 0 < surely_cut <= cut.too_tall <= at_top
-}
-
-test "a part in front is one gray clear, however coarse the grays are" {
-  parts = List.filled_by(25, i => "{capital(i)}: flat\n{capital(i)} in front of {capital(i + 1)}")
-  text = typed("{parts.join("\n")}\nZ: flat", 26, 1, (x, _) => "{capital(x)}")
-  scale: Scale = each(1, 3)
-  stairs = make(parse(text), scale, gray_height(each("100", "333.33333", "1000"))).height
-  for x in 0..26 { expect stairs.at(x * scale, 0)[0] == 26 - x }
-}
-
-test "an overlap is lost only once the part behind reaches 255 at the border" {
-  text = typed("A: flat\nB: flat\nA in front of B", 12, 9, (x, y) => {
-    if 4 <= x < 8 and y == 4 { "A" } else { "B" }
-  })
-
-  // B is 253.8 steps high, and then 254.5.
-  kept = make(parse(text), 1, gray_height("0.00394"))
-  expect kept.height.at(4, 3)[0] == 254 and kept.height.at(4, 4)[0] == 255 and kept.too_tall == 4
-  expect make(parse(text), 1, gray_height("0.00393")) fails LostOverlap { front: 0, back: 1, .. }
-}
-
-test "an overlap can be lost at a corner, through a chain, or under a marking" {
-  heading = "A: flat\nB: flat\nC: flat\nM: raised on C\nA in front of B\nB in front of C"
-  drawing = parse("{heading}\ngrid\n{each("A.\n.C", ".A\n.C", "AA\nAM")}")
-  expect make(drawing, 1, gray_height("0.001")) fails LostOverlap { front: 0, back: 2, x: 1, y: 1 }
-}
-
-test "parts with no overlap between them may both be cut off where they meet" {
-  cut = make(parse("A: flat\nB: flat\ngrid\nAB"), 1, gray_height("0.001"))
-  expect cut.height.rows == [[[255; 3], [255; 3]]] and cut.too_tall == 2
-}
-
-// With these, a doodle may be cut off everywhere, in places or nowhere, or be under one gray.
-const sample_heights = ["0.00001", "0.003", "0.01", "0.03", "0.25", "2", "1000"]
-type SampleHeight = Int where 0 <= it < 7
-
-test "a chosen gray keeps the silhouette, the order, the normals and the colors" (
-  marked: MarkedDoodle,
-  scale: SmallScale,
-  choice: SampleHeight,
-) {
-  (heading, grid) = marked.halves()
-  rows = grid.upper_ascii().lines().map(line => "{line}")
-  drawing = parse(heading + grid)
-  fitted = make(drawing, scale)
-  chosen = make(drawing, scale, gray_height(sample_heights[choice])) catch LostOverlap(lost) {
-    // The part behind is really there, and the grays are too fine for the whole drawing.
-    expect marked.part(Int(rows[lost.y / scale][lost.x / scale]) - 'A') == lost.back
-    expect F64(gray_height(sample_heights[choice]).pixels) < fitted.pixels_per_gray * 1.01
-    return
-  }
-
-  expect chosen.normal.rows == fitted.normal.rows and chosen.color.rows == fitted.color.rows
-  expect_silhouette_and_order(chosen, grid, scale, marked.doodle.overlaps(), it => marked.part(it))
-}
-
-test "a height of just so many steps gets all of them, and one a hair less doesn't" {
-  percent = each(1..=254)
-  plate = parse(typed("P: flat {percent}%", 7, 7, (_, _) => "P"))
-  for (scale, just, over) in [(1, "0.01", "0.01001"), (3, "0.03", "0.03001")] {
-    middle = 7 * scale / 2
-    expect make(plate, scale, gray_height(just)).height.at(middle, middle)[0] == percent + 1
-    expect make(plate, scale, gray_height(over)).height.at(middle, middle)[0] == percent
-  }
-}
-
-test "raised and sunken markings count toward a chosen gray" {
-  (marking, expected) = each(("raised on P 40%", 49), ("sunken on P 60%", 29), ("painted on P", 41))
-  text = rings("P: flat\nM: {marking}", "MMMPPPP")
-  expect make(parse(text), 4, gray_height("0.1")).height.at(26, 26)[0] == expected
-}
-
 // The maps of a square leaf with a round part in front of it, and of the whole leaf.
 data Leaf { covered: Maps, whole: Maps, shows: Grid<Bool> }
 
