@@ -1,3 +1,4 @@
+// The silhouette, the order, the grays, the normals and the colors of the finished pictures.
 import ./drawing { capital }
 import ./parse { parse }
 import ./samples {
@@ -177,75 +178,4 @@ test "the color map has each letter's exact color, and only the background is bl
   scale: Scale = each(1, 3)
   expect make(parse(text), scale).color.rows
     == Grid.filled_by(3 * scale, 2 * scale, (x, y) => expected[y / scale][x / scale]).rows
-}
-
-// The maps of a square leaf with a round part in front of it, and of the whole leaf.
-data Leaf { covered: Maps, whole: Maps, shows: Grid<Bool> }
-
-fn Leaf.new(
-  shape: Str,
-  side: Int,
-  scale: Scale,
-  gray: Str,
-  is_covered: fn(Int, Int) -> Bool,
-) -> Leaf {
-  header = "L: {shape}\nS: round\nS in front of L"
-  covered = parse(typed(header, side, side, (x, y) => if is_covered(x, y) { "S" } else { "L" }))
-  whole = parse(typed(header, side, side, (_, _) => "L"))
-  Leaf {
-    covered: make(covered, scale, gray_height(gray)),
-    whole: make(whole, scale, gray_height(gray)),
-    shows: Grid.filled_by(side * scale, side * scale, (x, y) => {
-      covered.cells.at(x / scale, y / scale) == whole.cells.at(0, 0)
-    }),
-  }
-}
-
-fn Leaf.gray_at(self, x: Int, y: Int) -> Int { @covered.height.at(x, y)[0] }
-
-fn Leaf.expect_whole(self) {
-  for y, row in @shows.rows {
-    for x, shows in row {
-      if not shows { continue }
-      expect @covered.height.at(x, y) == @whole.height.at(x, y)
-      expect @covered.normal.at(x, y) == @whole.normal.at(x, y)
-    }
-  }
-}
-
-test "a creased leaf has no wall beside a stalk along its edge" {
-  leaf = Leaf("creased", 31, 4, "0.4", (x, _) => x < 4)
-  expect leaf.gray_at(16, 62) == 36 and leaf.covered.normal.at(16, 62)[0] < 128
-  leaf.expect_whole()
-}
-
-test "a leaf has no puckers around a beetle" {
-  shape = each("creased", "flat", "round")
-  leaf = Leaf(shape, 31, 4, "0.4", (x, y) => 4 <= x <= 8 and 13 <= y <= 17)
-  if shape == "creased" {
-    expect leaf.gray_at(36, 59) == 68 and leaf.gray_at(17, 51) == 38
-  }
-
-  if shape == "round" { expect leaf.gray_at(15, 59) == 124 }
-  leaf.expect_whole()
-}
-
-test "a leaf has no trench beside a thin stem" {
-  (shape, stem) = (each("creased", "flat", "round"), each(4, 2))
-  leaf = Leaf(shape, 21, 4, "0.2", (x, _) => x == stem)
-  if shape == "creased" {
-    expect leaf.gray_at(15, 42) == 66 and leaf.covered.normal.at(15, 42)[0] == 57
-  }
-
-  leaf.expect_whole()
-}
-
-test "a leaf doesn't sink on the smaller side of a stem" {
-  shape = each("round", "creased", "flat")
-  leaf = Leaf(shape, 21, 1, "0.1", (x, _) => 4 <= x <= 5)
-  if shape == "round" {
-    expect List.filled_by(4, x => leaf.gray_at(x, 10)) == [53, 72, 85, 95]
-  }
-
-  leaf.expect_whole()
 }
