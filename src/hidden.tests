@@ -1,81 +1,81 @@
-// The shape of a part that runs on underneath another. sheets.tests has which cells it runs on
-// over.
-import ./drawing { Shape }
+// The shape of a part that runs on underneath another. sheets.tests has where it runs on.
+import ./drawing { Drawing, Shape }
 import ./grid { Grid }
 import ./maps { Maps, make }
 import ./parse { parse }
 import ./samples { gray_height, is_near, typed }
 import ./surface { Scale, Texel, expect_same_surface, height_at, normal_at, surface_of }
 
-// The maps of a square leaf with a round part in front of it, and of the whole leaf.
-data Leaf { covered: Maps, whole: Maps, shows: Grid<Bool> }
+// A square leaf with a round part in front of it, and the same leaf with nothing in front.
+data Leaf { covered: Drawing, whole: Drawing }
 
-fn Leaf.new(
-  shape: Str,
-  side: Int,
-  scale: Scale,
-  gray: Str,
-  is_covered: fn(Int, Int) -> Bool,
-) -> Leaf {
-  header = "L: {shape}\nS: round\nS in front of L"
-  covered = parse(typed(header, side, side, (x, y) => if is_covered(x, y) { "S" } else { "L" }))
-  whole = parse(typed(header, side, side, (_, _) => "L"))
-  Leaf {
-    covered: make(covered, scale, gray_height(gray)),
-    whole: make(whole, scale, gray_height(gray)),
-    shows: Grid.filled_by(side * scale, side * scale, (x, y) => {
-      covered.cells.at(x / scale, y / scale) == whole.cells.at(0, 0)
-    }),
-  }
+// `is_covered` counts from the leaf's corner. The part in front may hang over into the margin.
+fn Leaf.new(shape: Shape, side: Int, margin: Int, is_covered: fn(Int, Int) -> Bool) -> Leaf {
+  header = "L: {shape.name}\nS: round\nS in front of L"
+  size = side + 2 * margin
+  drawings = [true, false].map(has_cover => parse(typed(header, size, size, (column, row) => {
+    (x, y) = (column - margin, row - margin)
+    if has_cover and is_covered(x, y) { return "S" }
+    if 0 <= x < side and 0 <= y < side { "L" } else { "." }
+  })))
+
+  Leaf { covered: drawings[0], whole: drawings[1] }
 }
 
-fn Leaf.gray_at(self, x: Int, y: Int) -> Int { @covered.height.at(x, y)[0] }
+// The surface of the covered leaf, with the part in front left out.
+fn Leaf.showing(self, scale: Scale = 2) -> Grid<Texel?> {
+  texels = surface_of(@covered, scale)
+  Grid.filled_by(texels.width, texels.height, (x, y) => {
+    if texels.at(x, y)?.letter == 'L' - 'A' { texels.at(x, y) } else { none }
+  })
+}
 
-fn Leaf.expect_whole(self) {
-  for y, row in @shows.rows {
-    for x, shows in row {
-      if not shows { continue }
-      expect @covered.height.at(x, y) == @whole.height.at(x, y)
-      expect @covered.normal.at(x, y) == @whole.normal.at(x, y)
+fn Leaf.expect_whole_surface(self) { expect_same_surface(surface_of(@whole, 2), @showing()) }
+
+// Wherever the leaf shows, it has just the whole leaf's grays and normals. Returns its maps.
+fn Leaf.expect_whole_maps(self, scale: Scale, gray: Str) -> Maps {
+  covered = make(@covered, scale, gray_height(gray))
+  whole = make(@whole, scale, gray_height(gray))
+  for y, row in @showing(scale).rows {
+    for x, texel in row {
+      if texel is none { continue }
+      expect covered.height.at(x, y) == whole.height.at(x, y)
+      expect covered.normal.at(x, y) == whole.normal.at(x, y)
     }
   }
+
+  covered
 }
 
 test "a creased leaf has no wall beside a stalk along its edge" {
-  leaf = Leaf("creased", 31, 4, "0.4", (x, _) => x < 4)
-  expect leaf.gray_at(16, 62) == 36 and leaf.covered.normal.at(16, 62)[0] < 128
-  leaf.expect_whole()
+  leaf = Leaf(:creased, 31, 0, (x, _) => x < 4).expect_whole_maps(4, "0.4")
+  expect leaf.height.at(16, 62)[0] == 36 and leaf.normal.at(16, 62)[0] < 128
 }
 
 test "a leaf has no puckers around a beetle" {
-  shape = each("creased", "flat", "round")
-  leaf = Leaf(shape, 31, 4, "0.4", (x, y) => 4 <= x <= 8 and 13 <= y <= 17)
-  if shape == "creased" {
-    expect leaf.gray_at(36, 59) == 68 and leaf.gray_at(17, 51) == 38
+  shape = each(Shape.all)
+  leaf = Leaf(shape, 31, 0, (x, y) => 4 <= x <= 8 and 13 <= y <= 17).expect_whole_maps(4, "0.4")
+  if shape == :creased {
+    expect leaf.height.at(36, 59)[0] == 68 and leaf.height.at(17, 51)[0] == 38
   }
 
-  if shape == "round" { expect leaf.gray_at(15, 59) == 124 }
-  leaf.expect_whole()
+  if shape == :round { expect leaf.height.at(15, 59)[0] == 124 }
 }
 
 test "a leaf has no trench beside a thin stem" {
-  (shape, stem) = (each("creased", "flat", "round"), each(4, 2))
-  leaf = Leaf(shape, 21, 4, "0.2", (x, _) => x == stem)
-  if shape == "creased" {
-    expect leaf.gray_at(15, 42) == 66 and leaf.covered.normal.at(15, 42)[0] == 57
+  (shape, stem) = (each(Shape.all), each(4, 2))
+  leaf = Leaf(shape, 21, 0, (x, _) => x == stem).expect_whole_maps(4, "0.2")
+  if shape == :creased {
+    expect leaf.height.at(15, 42)[0] == 66 and leaf.normal.at(15, 42)[0] == 57
   }
-
-  leaf.expect_whole()
 }
 
 test "a leaf doesn't sink on the smaller side of a stem" {
-  shape = each("round", "creased", "flat")
-  leaf = Leaf(shape, 21, 1, "0.1", (x, _) => 4 <= x <= 5)
-  if shape == "round" {
-    expect List.filled_by(4, x => leaf.gray_at(x, 10)) == [53, 72, 85, 95]
+  shape = each(Shape.all)
+  leaf = Leaf(shape, 21, 0, (x, _) => 4 <= x <= 5).expect_whole_maps(1, "0.1")
+  if shape == :round {
+    expect List.filled_by(4, x => leaf.height.at(x, 10)[0]) == [53, 72, 85, 95]
   }
-
-  leaf.expect_whole()
 }
 
 type StemWidth = Int where 0 <= it < 4
@@ -94,23 +94,9 @@ fn Blob.has(self, x: Int, y: Int) -> Bool {
   }
 }
 
-// The leaf has a margin of 6 around it, and the part in front is left out of the surface.
-fn leaf_behind(shape: Shape, is_covered: fn(Int, Int) -> Bool) -> Grid<Texel?> {
-  text = typed("A: {shape.name}\nB: round\nB in front of A", 29, 29, (x, y) => {
-    if is_covered(x - 6, y - 6) { "B" } else if 6 <= x < 23 and 6 <= y < 23 { "A" } else { "." }
-  })
-
-  surface = surface_of(parse(text), 2)
-  Grid.filled_by(58, 58, (x, y) => if surface.at(x, y)?.letter == 0 {
-    surface.at(x, y)
-  } else {
-    none
-  })
-}
-
 test "a leaf keeps its shape around a part of any size that lies on it" (shape: Shape, blob: Blob) {
-  covered = leaf_behind(shape, (x, y) => blob.has(x, y) and 0 < x < 16 and 0 < y < 16)
-  expect_same_surface(leaf_behind(shape, (_, _) => false), covered)
+  leaf = Leaf(shape, 17, 6, (x, y) => blob.has(x, y) and 0 < x < 16 and 0 < y < 16)
+  leaf.expect_whole_surface()
 }
 
 test "a leaf keeps its shape between stems that cross it, and each other" (
@@ -118,17 +104,17 @@ test "a leaf keeps its shape between stems that cross it, and each other" (
   corner: (Position, Position),
   size: (StemWidth, StemWidth),
 ) {
-  covered = leaf_behind(shape, (x, y) => {
+  leaf = Leaf(shape, 17, 6, (x, y) => {
     is_stem = 0 <= x - corner.0 % 13 - 1 < size.0 or 0 <= y - corner.1 % 13 - 1 < size.1
     is_stem and 0 <= x < 17 and 0 <= y < 17
   })
 
-  expect_same_surface(leaf_behind(shape, (_, _) => false), covered)
+  leaf.expect_whole_surface()
 }
 
 fn expect_no_puckers(blobs: [Blob]) {
-  creased = leaf_behind(:creased, (x, y) => blobs.any(blob => blob.has(x, y)))
-  flat = leaf_behind(:flat, (x, y) => blobs.any(blob => blob.has(x, y)))
+  creased = Leaf(:creased, 17, 6, (x, y) => blobs.any(blob => blob.has(x, y))).showing()
+  flat = Leaf(:flat, 17, 6, (x, y) => blobs.any(blob => blob.has(x, y))).showing()
 
   // These pixels are two letters or more inside the leaf's own outline.
   for y in 16..42 {

@@ -1,9 +1,7 @@
 // The silhouette, the order, the grays, the normals and the colors of the finished pictures.
 import ./drawing { capital }
 import ./parse { parse }
-import ./samples {
-  Doodle, MarkedDoodle, SmallScale, disc, first_marking, gray_height, is_near, rings, typed,
-}
+import ./samples { Doodle, SmallScale, disc, is_near, typed }
 
 // Checks the pictures against the rows as they were typed: each is black just at the dots, and a
 // part in front is a lighter gray wherever it touches the part behind.

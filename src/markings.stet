@@ -1,7 +1,7 @@
 // Follows each marking's chain of hosts down to its part, or finds a circle that prevents it.
 import colors { Color }
 import ./drawing { Letter, Overlap, Puff, letter_count }
-import ./layers { Circle, arrange, circles_are_refused, has_no_repeats, is_circle }
+import ./layers { Circle, arrange, circles_are_refused, has_no_repeats }
 
 pub type Finish = painted | raised | sunken
 

@@ -1,9 +1,8 @@
-// The shapes of round, flat and creased parts, and the helpers that other tests read a surface
-// with.
-import ./drawing { Shape, capital }
+// The shapes of round, flat and creased parts, and helpers for any test that reads a surface.
+import ./drawing
 import ./layers { arrange }
 import ./parse { parse }
-import ./samples { Doodle, MarkedDoodle, disc, first_marking, is_near, rings, typed }
+import ./samples { Doodle, disc, is_near, typed }
 
 pub fn surface_of(drawing: Drawing, scale: Scale = 1) -> Grid<Texel?> {
   sample(drawing, arrange(drawing.overlaps), scale)
