@@ -39,7 +39,7 @@ test "bumps add up along a chain, and a sunken one takes at most half of its hos
   expect height_on_plate("M: sunken on B\nB: sunken on A") == 0.25
 }
 
-test "a single letter tilts the normals all around it" {
+test "a single cell tilts the normals all around it" {
   (finish, sign) = each(("raised", 1.0), ("sunken", -1.0))
   dot = surface_of(parse(rings("A: flat\nM: {finish} on A", "MAAAAAAA")))
   expect is_near(height_at(dot, 7, 7), 1.0 + sign * 0.5 * 4.0 / 9.0, 0.001)

@@ -116,7 +116,7 @@ fn expect_no_puckers(blobs: [Blob]) {
   creased = Leaf(:creased, 17, 6, (x, y) => blobs.any(blob => blob.has(x, y))).showing()
   flat = Leaf(:flat, 17, 6, (x, y) => blobs.any(blob => blob.has(x, y))).showing()
 
-  // These pixels are two letters or more inside the leaf's own outline.
+  // These pixels are two cells or more inside the leaf's own outline.
   for y in 16..42 {
     for x in 16..42 {
       if flat.at(x, y) is none { continue }
@@ -160,7 +160,7 @@ test "legs don't swell where they end behind a body, however many share their le
   (shape, width) = (each("round", "creased"), each(1..=4))
   header = "L: {shape}\nB: round\nB in front of L"
 
-  // Two legs come from each side, a letter apart, and are long enough to meet under the body.
+  // Two legs come from each side, a cell apart, and are long enough to meet under the body.
   legs = surface_of(parse(typed(header, 55, 55, (x, y) => {
     (across, down) = ((x - 27).abs(), (y - 27).abs())
     if max(across, down) <= 7 { "B" } else if 1 <= min(across, down) <= width { "L" } else { "." }

@@ -37,13 +37,13 @@ spec fn has_silhouette(picture: Picture, drawing: Drawing, scale: Scale) -> Bool
     }
 }
 
-spec fn has_nine_silhouettes(sheet: Picture, drawing: Drawing, scale: Scale) -> Bool {
+spec fn has_nine_silhouettes(panels: Picture, drawing: Drawing, scale: Scale) -> Bool {
   across = drawing.cells.width * scale + gutter
   down = drawing.cells.height * scale + gutter
-  sheet.width == 3 * across - gutter
-    and sheet.height == 3 * down - gutter
-    and every y in 0..sheet.height, x in 0..sheet.width {
-      (sheet.at(x, y) == black) == (letter_at(drawing, scale, x % across, y % down) is none)
+  panels.width == 3 * across - gutter
+    and panels.height == 3 * down - gutter
+    and every y in 0..panels.height, x in 0..panels.width {
+      (panels.at(x, y) == black) == (letter_at(drawing, scale, x % across, y % down) is none)
     }
 }
 
@@ -130,7 +130,7 @@ pub fn make(drawing: Drawing, scale: Scale, gray: GrayHeight? = none) -> Maps {
   Maps {
     height: height_map(relief),
     normal: normal_map(relief.texels),
-    preview: preview.sheet(drawing, relief, scale),
+    preview: preview.nine_panels(drawing, relief, scale),
     color: color_map(drawing, scale),
     pixels_per_gray: relief.pixels_per_gray(scale),
     too_tall: if gray is none { 0 } else { relief.count_too_tall() },

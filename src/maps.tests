@@ -53,18 +53,18 @@ test "the grays span the height, and say how many pixels that is" {
   expect is_near(F64(red) * ball.pixels_per_gray, 16.6, 0.4)
 }
 
-// Returns a pixel's height in letters, as a game would read it from the saved map.
-fn Maps.letters_high(self, x: Int, y: Int, scale: Scale) -> F64 {
+// Returns a pixel's height in cells, as a game would read it from the saved map.
+fn Maps.cells_high(self, x: Int, y: Int, scale: Scale) -> F64 {
   F64(@height.at(x, y)[0]) * @pixels_per_gray / F64(scale)
 }
 
-test "a part in front clears the part behind by a quarter of a letter, at any scale" {
+test "a part in front clears the part behind by a quarter of a cell, at any scale" {
   scale: Scale = each(1, 4)
   header = "A: flat\nB: flat\nA in front of B"
   plates = make(parse(typed(header, 16, 9, (x, _) => if x < 8 { "A" } else { "B" })), scale)
   border = 8 * scale
   steps = List.filled_by(9 * scale, y => {
-    plates.letters_high(border - 1, y, scale) - plates.letters_high(border, y, scale)
+    plates.cells_high(border - 1, y, scale) - plates.cells_high(border, y, scale)
   })
 
   // Each end of a step is rounded to a gray, which here is far less than the gap.

@@ -87,14 +87,14 @@ pub fn Markings.new(take declared: Map<Letter, Marking>) -> Markings {
     prove order.is_in_front(letter, marking.host)
     prove every i in 0..at { not order.is_in_front(order.back_to_front[i], letter) }
     prove every i in 0..=at { declared.get(order.back_to_front[i])?.host != letter }
-    coats[letter] = coats[marking.host].under(letter, marking)
+    coats[letter] = coats[marking.host].with_marking(letter, marking)
   }
 
   Markings { declared, coats }
 }
 
 // Returns the coat that results from laying a marking on this one.
-fn Coat.under(self, letter: Letter, marking: Marking) -> Coat {
+fn Coat.with_marking(self, letter: Letter, marking: Marking) -> Coat {
   (under_paint, bumps) = match marking.finish {
     :painted => (@under_paint, @bumps)
     :raised => (letter, @bumps + [:up(marking.puff)])

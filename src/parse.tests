@@ -143,7 +143,7 @@ test "a part's name may say what it's in front of, but not by that part's letter
   }
 }
 
-test "so may a marking's name, though its host's letter follows" {
+test "a marking's name may say what it's in front of, though its host's letter follows" {
   read = parse("A: flat\nB spot in front of the eye: painted on A\ngrid\nAB")
   expect read.markings.declared[1].name == "spot in front of the eye" and read.overlaps.is_empty()
   expect parse("A: flat\nB in front of A: raised on A\ngrid\nAB") fails Mistake {

@@ -1,5 +1,5 @@
-// Lights the relief from eight sides and from the front, on one sheet of 3 by 3 panels. Each
-// panel's light comes from its own side of the sheet.
+// Lights the relief from eight sides and from the front, in one picture of 3 by 3 panels. Each
+// panel's light comes from its own side of the picture.
 import colors { Color }
 import vectors { Vec3, vec3 }
 import ./drawing { Drawing }
@@ -15,11 +15,11 @@ data Light { x: Int, y: Int }
 
 const light_slope = 0.8  // How far a ray from the side falls for each cell that it crosses.
 
-pub fn sheet(drawing: Drawing, relief: Relief, scale: Scale) -> Picture {
+pub fn nine_panels(drawing: Drawing, relief: Relief, scale: Scale) -> Picture {
   claim result.width == 3 * relief.texels.width + 2 * gutter
   claim result.height == 3 * relief.texels.height + 2 * gutter
   claim every y in 0..result.height, x in 0..result.width {
-    (result.at(x, y) == black) == (texel_on_sheet(relief.texels, x, y) is none)
+    (result.at(x, y) == black) == (texel_in_panel(relief.texels, x, y) is none)
   }
 
   texels = relief.texels
@@ -27,7 +27,7 @@ pub fn sheet(drawing: Drawing, relief: Relief, scale: Scale) -> Picture {
   shadows = lights.map(light => shadow_tops(relief, light, scale))
   (across, down) = (texels.width + gutter, texels.height + gutter)
   Grid.filled_by(3 * across - gutter, 3 * down - gutter, (x, y) => {
-    texel = texel_on_sheet(texels, x, y) else return black
+    texel = texel_in_panel(texels, x, y) else return black
     panel = 3 * (y / down) + x / across
     depth = shadows[panel].at(x % across, y % down) - cells_high(relief, texel)
     color = drawing.color_at(x % across / scale, y % down / scale)
@@ -36,7 +36,7 @@ pub fn sheet(drawing: Drawing, relief: Relief, scale: Scale) -> Picture {
   })
 }
 
-fn texel_on_sheet(texels: Grid<Texel?>, x: Int, y: Int) -> Texel? {
+fn texel_in_panel(texels: Grid<Texel?>, x: Int, y: Int) -> Texel? {
   (u, v) = (x % (texels.width + gutter), y % (texels.height + gutter))
   if texels.has(u, v) { texels.at(u, v) } else { none }
 }

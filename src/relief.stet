@@ -23,7 +23,7 @@ pub type Relief {
 }
   claim if @ruler is :fitted(step) { fits(@texels, @lifts, 255 * step - 1) }
 
-// A quarter of a letter's width, or one gray if that's more.
+// A quarter of a cell, or one gray if that's more.
 spec fn clearance(relief: Relief) -> Int { max(units_per_cell / 4, relief.ruler.units_per_gray()) }
 
 spec fn fits(texels: Grid<Texel?>, lifts: Lifts, ceiling: Int) -> Bool {

@@ -15,7 +15,7 @@ pub type Scale = Int where 1 <= it <= 32
 // Sampled heights are whole numbers of these units, so that they can be put in order exactly.
 pub const units_per_cell = 4096
 
-// A chosen gray needs more than that: 20% of a letter is just two steps of 0.1, but rounds down to
+// A chosen gray needs more than that: 20% of a cell is just two steps of 0.1, but rounds down to
 // 819 units. So what the rounding leaves over is kept too, in grains.
 pub const grains_per_unit = 100_000
 type Leftover = i32 where -grains_per_unit / 2 <= it <= grains_per_unit / 2

@@ -51,10 +51,10 @@ def check(drawing, scale, *options):
     assert silhouette(heights, BLACK) == typed
     assert silhouette(read_ppm("maps/normal.ppm"), BLACK) == typed
     assert silhouette(read_ppm("maps/color.ppm"), BLACK) == typed
-    sheet = silhouette(read_ppm("maps/preview.ppm"), BLACK)
+    panels = silhouette(read_ppm("maps/preview.ppm"), BLACK)
     for panel in range(9):
         left, top = panel % 3 * (width + GUTTER), panel // 3 * (height + GUTTER)
-        assert [row[left:left + width] for row in sheet[top:top + height]] == typed
+        assert [row[left:left + width] for row in panels[top:top + height]] == typed
 
     overlaps, met = set(declared_overlaps(header)), set()
     for y in range(height):
