@@ -15,8 +15,8 @@ pub fn inflate(places: Set<Place>) -> List<F64> {
   var nodes = List<Node>()
   for place in places {
     var node = Node { links: [nodes.size; 4] }
-    for side, (dx, dy) in sides {
-      if places.position(place.moved(dx, dy)) is some(next) {
+    for side, toward in sides {
+      if places.position(place.moved(toward)) is some(next) {
         node.links[side] = next
       } else {
         node.pinned_sides += 1.0

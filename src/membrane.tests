@@ -3,7 +3,7 @@ import ./grid { Grid }
 import ./layers { arrange }
 import ./parse { parse }
 import ./samples { Doodle, disc, is_near, rings, typed }
-import ./sheets { Sheets }
+import ./sheets { Point, Sheets }
 
 // The bulge that's seen at each cell, which is 0 where nothing is drawn.
 fn bulges_of(drawing: Drawing) -> Grid<F64> {
@@ -11,7 +11,7 @@ fn bulges_of(drawing: Drawing) -> Grid<F64> {
   bulges = sheets.places.map(inflate)
   Grid.filled_by(drawing.cells.width, drawing.cells.height, (x, y) => {
     own = drawing.cells.at(x, y) else return 0.0
-    position = sheets.places[own.letter].position(sheets.shown_at(x, y))
+    position = sheets.places[own.letter].position(sheets.shown_at(Point { x, y }))
     bulges[own.letter][position else panic("each drawn cell has a place")]
   })
 }

@@ -9,13 +9,31 @@ import ./drawing { Cell, Letter, letter_count }
 import ./grid { Grid }
 import ./layers { Layers }
 
+// A cell's position, which may be outside the grid.
+pub data Point { x: Int, y: Int }
+
+// One step along a row or a column.
+pub data Direction { x: Int, y: Int }
+
+const left = Direction { x: -1, y: 0 }
+const right = Direction { x: 1, y: 0 }
+const up = Direction { x: 0, y: -1 }
+const down = Direction { x: 0, y: 1 }
+pub const sides = [left, right, up, down]
+const corners = [(left, up), (right, up), (left, down), (right, down)]
+
+fn Direction.reversed(self) -> Direction { Direction { x: -@x, y: -@y } }
+
+fn Point.moved(self, toward: Direction, steps: Int = 1) -> Point {
+  Point { x: @x + steps * toward.x, y: @y + steps * toward.y }
+}
+
 // One cell of one sheet.
-pub data Place { sheet: Int, x: Int, y: Int }
+pub data Place { sheet: Int, point: Point }
 
-pub fn Place.moved(self, dx: Int, dy: Int) -> Place { Place { ..self, x: @x + dx, y: @y + dy } }
-
-pub const sides = [(-1, 0), (1, 0), (0, -1), (0, 1)]
-const corners = [(-1, -1), (1, -1), (-1, 1), (1, 1)]
+pub fn Place.moved(self, toward: Direction, steps: Int = 1) -> Place {
+  Place { ..self, point: @point.moved(toward, steps) }
+}
 
 pub type Sheets {
   shown: Grid<Int>,                       // The number of the sheet that's seen at each drawn cell.
@@ -34,44 +52,63 @@ pub fn Sheets.new(cells: Grid<Cell?>, layers: Layers) -> Sheets {
 }
 
 // Returns the place that's seen at a drawn cell.
-pub fn Sheets.shown_at(self, x: Int, y: Int) -> Place { Place { sheet: @shown.at(x, y), x, y } }
+pub fn Sheets.shown_at(self, point: Point) -> Place {
+  Place { sheet: @shown.at(point.x, point.y), point }
+}
 
 // The drawing as one part finds it.
 data View { cells: read Grid<Cell?>, own: Letter, is_in_front: List<Bool> }
 
-fn View.shows(self, x: Int, y: Int) -> Bool { @cells.has(x, y) and @cells.at(x, y)?.letter == @own }
-
-fn View.is_covered(self, x: Int, y: Int) -> Bool {
-  @cells.has(x, y) and @cells.at(x, y) is some(cell) and @is_in_front[cell.letter]
+fn View.letter_at(self, point: Point) -> Letter? {
+  if @cells.has(point.x, point.y) { @cells.at(point.x, point.y)?.letter } else { none }
 }
 
-fn View.has_room(self, x: Int, y: Int) -> Bool { @shows(x, y) or @is_covered(x, y) }
+fn View.shows(self, point: Point) -> Bool { @letter_at(point) == @own }
 
-// Counts the covered cells that come straight after (x, y).
-fn View.cover_ahead(self, x: Int, y: Int, dx: Int, dy: Int) -> Int {
+fn View.is_covered(self, point: Point) -> Bool {
+  @letter_at(point) is some(letter) and @is_in_front[letter]
+}
+
+fn View.has_room(self, point: Point) -> Bool { @shows(point) or @is_covered(point) }
+
+// Counts the covered cells that come straight after `from`.
+fn View.cover_ahead(self, from: Point, toward: Direction) -> Int {
   var count = 0
-  while @is_covered(x + (count + 1) * dx, y + (count + 1) * dy) { count += 1 }
+  while @is_covered(from.moved(toward, count + 1)) { count += 1 }
   count
 }
 
-// Returns how far the part has come from its outline to reach (x, y), counting no more than `most`.
-fn View.run_up(self, x: Int, y: Int, dx: Int, dy: Int, most: Int) -> Int {
+// Counts the cells straight after `from` where the part shows or could be hidden, up to `most`.
+fn View.room_ahead(self, from: Point, toward: Direction, most: Int) -> Int {
   for count in 0..most {
-    if not @has_room(x - count * dx, y - count * dy) { return count }
+    if not @has_room(from.moved(toward, count + 1)) { return count }
   }
 
   most
 }
 
-// Returns the next cell of the part in this direction, if the runs from the two sides meet.
-fn View.met_ahead(self, x: Int, y: Int, dx: Int, dy: Int) -> (Int, Int)? {
-  cover = @cover_ahead(x, y, dx, dy)
-  (u, v) = (x + (cover + 1) * dx, y + (cover + 1) * dy)
-  if not @shows(u, v) { return none }
-  if @run_up(x, y, dx, dy, cover) + @run_up(u, v, -dx, -dy, cover) >= cover { (u, v) } else { none }
+// Returns how far the part has come from its outline to reach `end`, up to `most`. That counts
+// `end` itself, and any cells on the way that are covered.
+fn View.run_up(self, end: Point, toward: Direction, most: Int) -> Int {
+  for count in 0..most {
+    if not @has_room(end.moved(toward, -count)) { return count }
+  }
+
+  most
 }
 
-// Numbers the cells, so that two have the same number just if they're in the same sheet.
+// Pieces whose runs meet head on are one piece. This returns the next cell of the part in this
+// direction, if no more is hidden between the two than they have come.
+fn View.met_ahead(self, from: Point, toward: Direction) -> Point? {
+  cover = @cover_ahead(from, toward)
+  far = from.moved(toward, cover + 1)
+  if not @shows(far) { return none }
+  both_runs = @run_up(from, toward, cover) + @run_up(far, toward.reversed(), cover)
+  if both_runs >= cover { far } else { none }
+}
+
+// Numbers the drawn cells, so that two have the same number just if they're in the same sheet. An
+// empty cell's number means nothing.
 fn join_pieces(cells: Grid<Cell?>, views: [View]) -> Grid<Int> {
   width = cells.width
   var joined = graph.UnionFind.new()
@@ -79,9 +116,9 @@ fn join_pieces(cells: Grid<Cell?>, views: [View]) -> Grid<Int> {
     for x, cell in row {
       own = cell else continue
       view = views[own.letter]
-      for (dx, dy) in [(1, 0), (0, 1)] {
-        (u, v) = view.met_ahead(x, y, dx, dy) else continue
-        _ = joined.union(y * width + x, v * width + u)
+      for toward in [right, down] {
+        met = view.met_ahead(Point { x, y }, toward) else continue
+        _ = joined.union(y * width + x, met.y * width + met.x)
       }
     }
   }
@@ -90,28 +127,29 @@ fn join_pieces(cells: Grid<Cell?>, views: [View]) -> Grid<Int> {
   Grid.filled_by(width, cells.height, (x, y) => numbers[y * width + x])
 }
 
+// Returns the places that show, then the runs along rows and columns, then the corners between.
 fn View.places(self, shown: Grid<Int>) -> Set<Place> {
   var seen = List<Place>()
   for y, row in shown.rows {
     for x, sheet in row {
-      if @shows(x, y) { seen.push(Place { sheet, x, y }) }
+      point = Point { x, y }
+      if @shows(point) { seen.push(Place { sheet, point }) }
     }
   }
 
   var straight = Set.of(seen)
   for place in seen {
-    for (dx, dy) in sides {
-      for step in 1..=@run_on(shown, place, dx, dy) {
-        straight.add(place.moved(step * dx, step * dy))
-      }
+    for toward in sides {
+      for steps in 1..=@run_on(shown, place, toward) { straight.add(place.moved(toward, steps)) }
     }
   }
 
   var cornered = Set<Place>()
   for place in seen {
-    for (dx, dy) in corners {
-      if @is_covered(place.x + dx, place.y) and @is_covered(place.x, place.y + dy) {
-        @fill_corner(edit cornered, straight, place, dx, dy)
+    for (along_row, along_column) in corners {
+      if @is_covered(place.point.moved(along_row))
+          and @is_covered(place.point.moved(along_column)) {
+        @fill_corner(edit cornered, straight, place, along_row, along_column)
       }
     }
   }
@@ -119,12 +157,15 @@ fn View.places(self, shown: Grid<Int>) -> Set<Place> {
   straight.union(cornered)
 }
 
-// Returns how many cells a sheet runs straight on underneath, from a place that shows.
-fn View.run_on(self, shown: Grid<Int>, from: Place, dx: Int, dy: Int) -> Int {
-  cover = @cover_ahead(from.x, from.y, dx, dy)
-  far = from.moved((cover + 1) * dx, (cover + 1) * dy)
-  comes_out = shown.has(far.x, far.y) and shown.at(far.x, far.y) == from.sheet
-  if comes_out { cover } else { @run_up(from.x, from.y, dx, dy, cover) }
+// Returns how many cells a sheet runs straight on underneath, from a place that shows. It runs
+// right under anything that it shows on both sides of. Otherwise it runs on as far again as it has
+// come, and stops where the parts in front do.
+fn View.run_on(self, shown: Grid<Int>, from: Place, toward: Direction) -> Int {
+  cover = @cover_ahead(from.point, toward)
+  if cover == 0 { return 0 }
+  far = from.point.moved(toward, cover + 1)
+  comes_out = @shows(far) and shown.at(far.x, far.y) == from.sheet
+  if comes_out { cover } else { @run_up(from.point, toward, cover) }
 }
 
 // No row or column runs on diagonally past a hidden corner, which would leave a pit there. So each
@@ -135,19 +176,20 @@ fn View.fill_corner(
   edit filled: Set<Place>,
   straight: Set<Place>,
   from: Place,
-  dx: Int,
-  dy: Int,
+  along_row: Direction,
+  along_column: Direction,
 ) {
-  (x, y) = (from.x, from.y)
-  cover = max(@cover_ahead(x, y, dx, 0), @cover_ahead(x, y, 0, dy))
-  side = min(@run_up(x, y, dx, 0, cover), @run_up(x, y, 0, dy, cover))
+  corner = from.point
+  cover = max(@cover_ahead(corner, along_row), @cover_ahead(corner, along_column))
+  side = min(@run_up(corner, along_row, cover), @run_up(corner, along_column, cover))
 
   // There has to be room along the corner's own row and column too, so that no gap is passed.
-  var width = @run_up(x + dx, y, -dx, 0, side)
-  for row in 0..@run_up(x, y + dy, 0, -dy, side) {
+  var width = @room_ahead(corner, along_row, side)
+  for row in 0..@room_ahead(corner, along_column, side) {
     for column in 0..width {
-      image = from.moved((column + 1) * dx, (row + 1) * dy)
-      if not @has_room(image.x, image.y) or not straight.has(from.moved(-column * dx, -row * dy)) {
+      source = from.moved(along_row, -column).moved(along_column, -row)
+      image = from.moved(along_row, column + 1).moved(along_column, row + 1)
+      if not @has_room(image.point) or not straight.has(source) {
         width = column
         break
       }

@@ -10,13 +10,12 @@ fn first_sheet(rows: Str) -> Text {
   places = sheets.places[0]
   var marked = List<Text>()
   for y, row in rows.split('/').list() {
-    marked.push(
-      List
-        .filled_by(row.size, x => {
-          if places.has(Place { ..places.key_at(0), x, y }) { "#" } else { "{Char(row[x])}" }
-        })
-        .join("")
-    )
+    inks = List.filled_by(row.size, x => {
+      place = Place { ..places.key_at(0), point: Point { x, y } }
+      if places.has(place) { "#" } else { "{Char(row[x])}" }
+    })
+
+    marked.push(inks.join(""))
   }
 
   marked.join("/")
@@ -44,13 +43,15 @@ test "a part is all of its own cells, and otherwise only under parts in front" (
   sheets = Sheets(cells, layers)
   for y, row in cells.rows {
     for x, cell in row {
-      if cell is some(own) { expect sheets.places[own.letter].has(sheets.shown_at(x, y)) }
+      if cell is some(own) {
+        expect sheets.places[own.letter].has(sheets.shown_at(Point { x, y }))
+      }
     }
   }
 
   for letter, places in sheets.places {
     for place in places {
-      cell = cells.at(place.x, place.y) else panic("a part stays inside the silhouette")
+      cell = cells.at(place.point.x, place.point.y) else panic("a part stays inside the silhouette")
       expect cell.letter == letter or layers.is_in_front(cell.letter, letter)
     }
   }

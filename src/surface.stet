@@ -7,7 +7,7 @@ import ./grid { Grid }
 import ./layers { Layers }
 import ./markings { Bump, Coat }
 import ./membrane
-import ./sheets { Sheets }
+import ./sheets { Place, Point, Sheets }
 
 // How many pixels each cell becomes, across and down.
 pub type Scale = Int where 1 <= it <= 32
@@ -48,6 +48,10 @@ pub fn sample(drawing: Drawing, layers: Layers, scale: Scale) -> Grid<Texel?> {
 // cell's center.
 type Window = [[F64; 5]; 5]
 
+fn place_in_window(center: Place, column: Int, row: Int) -> Place {
+  Place { ..center, point: Point { x: center.point.x + column - 2, y: center.point.y + row - 2 } }
+}
+
 type Patch {
   bulges: Window = [[0.0; 5]; 5],
   creases: Window = [[0.0; 5]; 5],  // This is 1 on the part's own crease lines.
@@ -65,11 +69,11 @@ fn Patch.around(
   cell_x: Int,
   cell_y: Int,
 ) -> Patch {
-  top_left = sheets.shown_at(cell_x, cell_y).moved(-2, -2)
+  center = sheets.shown_at(Point { x: cell_x, y: cell_y })
   var found: [[Int?; 5]; 5] = [[none; 5]; 5]
   for row in 0..5 {
     for column in 0..5 {
-      found[row][column] = sheets.places[part].position(top_left.moved(column, row))
+      found[row][column] = sheets.places[part].position(place_in_window(center, column, row))
     }
   }
 
@@ -79,8 +83,9 @@ fn Patch.around(
       position = found[row][column] else continue
       if is_across_gap(found, column, row) { continue }
       patch.bulges[row][column] = bulges[part][position]
-      place = top_left.moved(column, row)
-      if sheets.shown_at(place.x, place.y) == place and cells.at(place.x, place.y) is some(cell) {
+      place = place_in_window(center, column, row)
+      if sheets.shown_at(place.point) == place
+          and cells.at(place.point.x, place.point.y) is some(cell) {
         if cell.is_crease { patch.creases[row][column] = 1.0 }
         patch.letters[row][column] = cell.letter
         if cell.letter != part { patch.has_markings = true }
