@@ -10,8 +10,13 @@ const tolerance = 1e-7
 // One place. A side that's pinned links to the node itself, which exerts no pull.
 data Node { links: [Int; 4], pinned_sides: F64 = 0.0 }
 
-// Returns the bulge at each of the places, in their order. It's always positive.
-pub fn inflate(places: Set<Place>) -> List<F64> {
+// One part, inflated. The bulges are in the order of the places, which saves building a Map.
+pub type Membrane { places: Set<Place>, bulges: List<F64> }
+
+// Returns the bulge, which is always positive, or none if the place isn't in the membrane.
+pub fn Membrane.bulge_at(self, place: Place) -> F64? { @bulges[try @places.position(place)] }
+
+pub fn inflate(take places: Set<Place>) -> Membrane {
   var nodes = List<Node>()
   for place in places {
     var node = Node { links: [nodes.size; 4] }
@@ -26,7 +31,7 @@ pub fn inflate(places: Set<Place>) -> List<F64> {
     nodes.push(node)
   }
 
-  solve(nodes)
+  Membrane { places, bulges: solve(nodes) }
 }
 
 // Balances the pressure against the pull on each node, by the conjugate gradient method. That

@@ -1,4 +1,4 @@
-import ./drawing { Cell, Drawing }
+import ./drawing { Cell, Drawing, letter_count }
 import ./grid { Grid }
 import ./layers { arrange }
 import ./parse { parse }
@@ -8,11 +8,11 @@ import ./sheets { Point, Sheets }
 // The bulge that's seen at each cell, which is 0 where nothing is drawn.
 fn bulges_of(drawing: Drawing) -> Grid<F64> {
   sheets = Sheets(drawing.cells, arrange(drawing.overlaps))
-  bulges = sheets.places.map(inflate)
+  membranes = List.filled_by(letter_count, part => inflate(sheets.places(part)))
   Grid.filled_by(drawing.cells.width, drawing.cells.height, (x, y) => {
     own = drawing.cells.at(x, y) else return 0.0
-    position = sheets.places[own.letter].position(sheets.shown_at(Point { x, y }))
-    bulges[own.letter][position else panic("each drawn cell has a place")]
+    membranes[own.letter].bulge_at(sheets.shown_at(Point { x, y }))
+      else panic("each drawn cell has a place")
   })
 }
 

@@ -4,7 +4,6 @@
 // cells that they run on over. Two sheets can be hidden at the same cell and still be apart, so
 // legs that share a letter don't merge under their body.
 import graph
-import parallel
 import ./drawing { Cell, Letter, letter_count }
 import ./grid { Grid }
 import ./layers { Layers }
@@ -36,8 +35,8 @@ pub fn Place.moved(self, toward: Direction, steps: Int = 1) -> Place {
 }
 
 pub type Sheets {
-  shown: Grid<Int>,                       // The number of the sheet that's seen at each drawn cell.
-  pub readonly places: List<Set<Place>>,  // For each letter, both those that show and the hidden.
+  views: List<View>,  // One for each letter.
+  shown: Grid<Int>,   // The number of the sheet that's seen at each drawn cell.
 }
 
 // `cells` has each cell in its part's letter.
@@ -48,13 +47,16 @@ pub fn Sheets.new(cells: Grid<Cell?>, layers: Layers) -> Sheets {
   })
 
   shown = join_pieces(cells, views)
-  Sheets { shown, places: parallel.filled_by(letter_count, own => views[own].places(shown)) }
+  Sheets { views, shown }
 }
 
 // Returns the place that's seen at a drawn cell.
 pub fn Sheets.shown_at(self, point: Point) -> Place {
   Place { sheet: @shown.at(point.x, point.y), point }
 }
+
+// Returns the places of all of a part's sheets, both those that show and the hidden.
+pub fn Sheets.places(self, part: Letter) -> Set<Place> { @views[part].places(@shown) }
 
 // The drawing as one part finds it.
 data View { cells: read Grid<Cell?>, own: Letter, is_in_front: List<Bool> }

@@ -7,7 +7,7 @@ import ./samples { Doodle }
 fn first_sheet(rows: Str) -> Text {
   drawing = parse("A: round\nB: round\nB in front of A\ngrid\n{rows.replace("/", "\n")}")
   sheets = Sheets(drawing.cells, arrange(drawing.overlaps))
-  places = sheets.places[0]
+  places = sheets.places(0)
   var marked = List<Text>()
   for y, row in rows.split('/').list() {
     inks = List.filled_by(row.size, x => {
@@ -41,15 +41,16 @@ test "a part is all of its own cells, and otherwise only under parts in front" (
   drawing = parse(doodle.text())
   (cells, layers) = (drawing.cells, arrange(drawing.overlaps))
   sheets = Sheets(cells, layers)
+  places_by_letter = List.filled_by(letter_count, letter => sheets.places(letter))
   for y, row in cells.rows {
     for x, cell in row {
       if cell is some(own) {
-        expect sheets.places[own.letter].has(sheets.shown_at(Point { x, y }))
+        expect places_by_letter[own.letter].has(sheets.shown_at(Point { x, y }))
       }
     }
   }
 
-  for letter, places in sheets.places {
+  for letter, places in places_by_letter {
     for place in places {
       cell = cells.at(place.point.x, place.point.y) else panic("a part stays inside the silhouette")
       expect cell.letter == letter or layers.is_in_front(cell.letter, letter)

@@ -6,7 +6,7 @@ import ./drawing { Cell, Drawing, Letter, Part, letter_count, part_at }
 import ./grid { Grid }
 import ./layers { Layers }
 import ./markings { Bump, Coat }
-import ./membrane
+import ./membrane { Membrane, inflate }
 import ./sheets { Place, Point, Sheets }
 
 // How many pixels each cell becomes, across and down.
@@ -34,10 +34,11 @@ pub fn sample(drawing: Drawing, layers: Layers, scale: Scale) -> Grid<Texel?> {
   cells = drawing.cells_by_part()
   coats = drawing.markings.coats
   sheets = Sheets(cells, layers)
-  bulges = parallel.filled_by(letter_count, letter => membrane.inflate(sheets.places[letter]))
+  membranes = parallel.filled_by(letter_count, part => inflate(sheets.places(part)))
   Grid.filled_by(cells.width * scale, cells.height * scale, (x, y) => {
     own = try cells.at(x / scale, y / scale)
-    patch = Patch.around(drawing.cells, sheets, bulges, own.letter, x / scale, y / scale)
+    point = Point { x: x / scale, y: y / scale }
+    patch = Patch.around(point, own.letter, drawing.cells, sheets, membranes[own.letter])
     (height, leftover, normal) =
       patch.sample(drawing.part(own.letter), coats, x % scale, y % scale, scale)
     Texel { letter: own.letter, height, leftover, normal }
@@ -60,29 +61,28 @@ type Patch {
   has_markings: Bool = false,
 }
 
-// `cells` has the markings in their own letters, and `bulges` is in the order of `sheets.places`.
+// `cells` has the markings in their own letters.
 fn Patch.around(
+  point: Point,
+  part: Letter,
   cells: Grid<Cell?>,
   sheets: Sheets,
-  bulges: [List<F64>],
-  part: Letter,
-  cell_x: Int,
-  cell_y: Int,
+  membrane: Membrane,
 ) -> Patch {
-  center = sheets.shown_at(Point { x: cell_x, y: cell_y })
-  var found: [[Int?; 5]; 5] = [[none; 5]; 5]
+  center = sheets.shown_at(point)
+  var found: [[F64?; 5]; 5] = [[none; 5]; 5]
   for row in 0..5 {
     for column in 0..5 {
-      found[row][column] = sheets.places[part].position(place_in_window(center, column, row))
+      found[row][column] = membrane.bulge_at(place_in_window(center, column, row))
     }
   }
 
   var patch = Patch { letters: [[part; 5]; 5] }
   for row in 0..5 {
     for column in 0..5 {
-      position = found[row][column] else continue
+      bulge = found[row][column] else continue
       if is_across_gap(found, column, row) { continue }
-      patch.bulges[row][column] = bulges[part][position]
+      patch.bulges[row][column] = bulge
       place = place_in_window(center, column, row)
       if sheets.shown_at(place.point) == place
           and cells.at(place.point.x, place.point.y) is some(cell) {
@@ -101,7 +101,7 @@ fn Patch.around(
 // Says whether the sheet's outline cuts (x, y) off from the middle of a window, where `found` is
 // none outside the sheet. It does unless some cell of the sheet touches both. A corner only counts
 // if the sheet runs past one side of it, since the two sides of a slanting tear meet at corners.
-fn is_across_gap(found: [[Int?; 5]; 5], x: Int, y: Int) -> Bool {
+fn is_across_gap(found: [[F64?; 5]; 5], x: Int, y: Int) -> Bool {
   for v in max(y, 2) - 1..=min(y, 2) + 1 {
     for u in max(x, 2) - 1..=min(x, 2) + 1 {
       touches_middle = found[2][u] is not none or found[v][2] is not none
