@@ -1,19 +1,26 @@
 // Lifts whole parts, so that each clears the parts that it's in front of.
 import ./drawing { Letter, letter_count }
 import ./grid { Grid }
+import ./height { grains_per_unit }
 import ./layers { Layers }
 import ./surface { Texel }
 
 // How far each part is lifted, by its letter.
 pub type Lifts { amounts: [Size; letter_count] }
 
-pub fn Lifts.height_of(self, texel: Texel) -> Int { texel.height + @amounts[texel.letter] }
+// Returns the lifted texel's height, to the nearest unit.
+pub fn Lifts.units_of(self, texel: Texel) -> Int { texel.height.units + @amounts[texel.letter] }
+
+// Returns the lifted texel's height, to the nearest grain.
+pub fn Lifts.grains_of(self, texel: Texel) -> Int {
+  texel.height.in_grains() + @amounts[texel.letter] * grains_per_unit
+}
 
 // A lift moves the whole part by one amount, and never downward.
 pub proof fn lifting_keeps_shape(lifts: Lifts, a: Texel, b: Texel) {
   require a.letter == b.letter
-  claim lifts.height_of(a) - lifts.height_of(b) == a.height - b.height
-  claim lifts.height_of(a) >= a.height
+  claim lifts.units_of(a) - lifts.units_of(b) == a.height.units - b.height.units
+  claim lifts.units_of(a) >= a.height.units
 }
 
 // Two pixels touch if they share a side or a corner.
@@ -27,7 +34,7 @@ pub spec fn is_clear(lifts: Lifts, surface: Grid<Texel?>, layers: Layers, gap: I
           and surface.at(x, y) is some(front)
           and surface.at(u, v) is some(back)
           and layers.is_in_front(front.letter, back.letter) {
-        lifts.height_of(front) >= lifts.height_of(back) + gap
+        lifts.units_of(front) >= lifts.units_of(back) + gap
       }
     }
   }
@@ -54,7 +61,7 @@ type Rises = [[Int?; letter_count]; letter_count]
 
 spec fn is_measured(rises: Rises, here: Texel?, there: Texel?) -> Bool {
   if here is some(a) and there is some(b) {
-    rises[a.letter][b.letter] is some(rise) and rise >= b.height - a.height
+    rises[a.letter][b.letter] is some(rise) and rise >= b.height.units - a.height.units
   } else {
     true
   }
@@ -77,7 +84,7 @@ spec fn has_rise(surface: Grid<Texel?>, front: Int, back: Int, rise: Int) -> Boo
         and surface.at(u, v) is some(b)
         and a.letter == front
         and b.letter == back
-        and rise == b.height - a.height
+        and rise == b.height.units - a.height.units
     }
   }
 }
@@ -123,7 +130,7 @@ fn measure_around(edit rises: Rises, surface: Grid<Texel?>, x: Int, y: Int) {
       invariant if are_real(old rises, surface) { are_real(rises, surface) }
 
       there = surface.at(u, v) else continue
-      rise = there.height - here.height
+      rise = there.height.units - here.height.units
       rises[here.letter][there.letter] = max(rises[here.letter][there.letter] else rise, rise)
     }
   }

@@ -1,11 +1,12 @@
 import vectors { vec3 }
 import ./drawing { Overlap }
+import ./height { Height }
 import ./layers { arrange }
 import ./parse { parse }
 import ./samples { Doodle }
 
-fn texel(letter: Letter, height: Size) -> Texel? {
-  Texel { letter, height, normal: vec3(0.0, 0.0, 1.0) }
+fn texel(letter: Letter, units: Size) -> Texel? {
+  Texel { letter, height: Height { units }, normal: vec3(0.0, 0.0, 1.0) }
 }
 
 // The lifts of parts 0, 1 and 2 with a gap of 10, when each is in front of the next.
@@ -42,7 +43,7 @@ test "no part is lifted further than it has to be" (doodle: Doodle) {
         if texels.has(u, v)
             and texels.at(u, v) is some(back)
             and layers.is_in_front(front.letter, back.letter)
-            and lifts.height_of(front) == lifts.height_of(back) + 10 {
+            and lifts.units_of(front) == lifts.units_of(back) + 10 {
           rests_on_another.add(front.letter)
         }
       }

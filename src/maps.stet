@@ -208,7 +208,7 @@ fn height_map(relief: Relief) -> Picture {
     if relief.texels.at(x, y) is some(texel) and relief.ruler is :fitted(step) {
       [red, green, blue] = result.at(x, y)
       top = red * step
-      green == red and blue == red and top - step <= relief.lifts.height_of(texel) < top
+      green == red and blue == red and top - step <= relief.lifts.units_of(texel) < top
     }
   }
 

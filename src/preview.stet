@@ -4,9 +4,10 @@ import colors { Color }
 import vectors { Vec3, vec3 }
 import ./drawing { Drawing }
 import ./grid { Grid }
+import ./height { units_per_cell }
 import ./ppm { Picture, Rgb, black }
 import ./relief { Relief }
-import ./surface { Scale, Texel, units_per_cell }
+import ./surface { Scale, Texel }
 
 pub const gutter = 4  // The pixels between panels.
 
@@ -42,7 +43,7 @@ fn texel_in_panel(texels: Grid<Texel?>, x: Int, y: Int) -> Texel? {
 }
 
 fn cells_high(relief: Relief, texel: Texel) -> F32 {
-  F32(relief.lifts.height_of(texel)) / F32(units_per_cell)
+  F32(relief.lifts.units_of(texel)) / F32(units_per_cell)
 }
 
 // Returns the height, in cells, below which each pixel is in shadow. It sweeps away from the light,

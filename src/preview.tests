@@ -72,7 +72,7 @@ fn depth_by_ray(relief: Relief, scale: Scale, light: Light, x: Int, y: Int) -> F
 
 fn cells_high_at(relief: Relief, x: Int, y: Int) -> F64 {
   texel = relief.texels.at(x, y) else return 0.0
-  F64(relief.lifts.height_of(texel)) / F64(units_per_cell)
+  F64(relief.lifts.units_of(texel)) / F64(units_per_cell)
 }
 
 test "each pixel of each panel is shaded as a ray to its light says" (

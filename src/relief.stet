@@ -2,12 +2,17 @@
 import ./drawing { Letter }
 import ./gray { GrayHeight, Pixels }
 import ./grid { Grid }
+import ./height { grains_per_unit, units_per_cell }
 import ./layers { Layers }
 import ./lift { Lifts, is_clear, is_no_higher, lift, touch }
-import ./surface { Scale, Texel, grains_per_unit, units_per_cell }
+import ./surface { Scale, Texel }
 
 const gray_count = 255  // Black is kept for the background.
 const least_gap = units_per_cell / 4
+
+// `--gray` has five decimal places, so `gray.pixels.units` is this many to a pixel. The claims
+// state that for themselves, and don't take it from the code.
+const five_places = 100_000
 
 type Step = Int where it > 0
 
@@ -28,7 +33,7 @@ spec fn clearance(relief: Relief) -> Int { max(units_per_cell / 4, relief.ruler.
 
 spec fn fits(texels: Grid<Texel?>, lifts: Lifts, ceiling: Int) -> Bool {
   every row in texels.rows, pixel in row {
-    if pixel is some(texel) { lifts.height_of(texel) <= ceiling }
+    if pixel is some(texel) { lifts.units_of(texel) <= ceiling }
   }
 }
 
@@ -41,7 +46,7 @@ pub spec fn reaches(
   gray: GrayHeight,
   scale: Scale,
 ) -> Bool {
-  (lifts.height_of(texel) * grains_per_unit + texel.leftover) * scale * 100_000
+  (lifts.units_of(texel) * grains_per_unit + texel.height.leftover) * scale * five_places
     >= steps * gray.pixels.units * units_per_cell * grains_per_unit
 }
 
@@ -131,7 +136,7 @@ fn highest_point(texels: Grid<Texel?>, lifts: Lifts) -> Size {
   var highest: Size = 0
   for row in texels.rows {
     for pixel in row {
-      if pixel is some(texel) { highest = max(highest, lifts.height_of(texel)) }
+      if pixel is some(texel) { highest = max(highest, lifts.units_of(texel)) }
     }
   }
 
@@ -148,11 +153,10 @@ fn Relief.uncut_gray_of(self, texel: Texel) -> Int {
       and not reaches(@lifts, texel, result, gray, scale)
   }
 
-  height = @lifts.height_of(texel)
   1 + match @ruler {
-    :fitted(step) => height / step
+    :fitted(step) => @lifts.units_of(texel) / step
     :chosen(gray, scale) => {
-      grains: Size = height * grains_per_unit + texel.leftover
+      grains: Size = @lifts.grains_of(texel)
       grains * scale / in_grains(gray)
     }
   }
@@ -245,9 +249,9 @@ fn Relief.front_beside(self, layers: Layers, back: Letter, x: Int, y: Int) -> Le
 fn Ruler.units_per_gray(self) -> Int {
   // For a chosen gray, that's at least one unit over its height, and less than two.
   claim if self is :chosen(gray, scale) {
-    (result - 2) * scale * 100_000
+    (result - 2) * scale * five_places
       < gray.pixels.units * units_per_cell
-      <= (result - 1) * scale * 100_000
+      <= (result - 1) * scale * five_places
   }
 
   match self {

@@ -4,6 +4,7 @@ import parallel
 import vectors { Vec3, vec3 }
 import ./drawing { Cell, Drawing, Letter, Part, letter_count, part_at }
 import ./grid { Grid }
+import ./height { Height }
 import ./layers { Layers }
 import ./markings { Bump, Coat }
 import ./membrane { Membrane, inflate }
@@ -12,17 +13,9 @@ import ./sheets { Place, Point, Sheets }
 // How many pixels each cell becomes, across and down.
 pub type Scale = Int where 1 <= it <= 32
 
-// Sampled heights are whole numbers of these units, so that they can be put in order exactly.
-pub const units_per_cell = 4096
-
-// A chosen gray needs more than that: 20% of a cell is just two steps of 0.1, but rounds down to
-// 819 units. So what the rounding leaves over is kept too, in grains.
-pub const grains_per_unit = 100_000
-type Leftover = i32 where -grains_per_unit / 2 <= it <= grains_per_unit / 2
-
 // One drawn pixel, with the letter of the part that it belongs to. The normal's x points right, its
 // y up the picture, and its z at the viewer.
-pub data Texel { letter: Letter, height: Size, leftover: Leftover = 0, normal: Vec3<F32> }
+pub data Texel { letter: Letter, height: Height, normal: Vec3<F32> }
 
 pub fn sample(drawing: Drawing, layers: Layers, scale: Scale) -> Grid<Texel?> {
   claim result.width == drawing.cells.width * scale
@@ -39,9 +32,8 @@ pub fn sample(drawing: Drawing, layers: Layers, scale: Scale) -> Grid<Texel?> {
     own = try cells.at(x / scale, y / scale)
     point = Point { x: x / scale, y: y / scale }
     patch = Patch.around(point, own.letter, drawing.cells, sheets, membranes[own.letter])
-    (height, leftover, normal) =
-      patch.sample(drawing.part(own.letter), coats, x % scale, y % scale, scale)
-    Texel { letter: own.letter, height, leftover, normal }
+    (height, normal) = patch.sample(drawing.part(own.letter), coats, x % scale, y % scale, scale)
+    Texel { letter: own.letter, height, normal }
   })
 }
 
@@ -113,7 +105,7 @@ fn is_across_gap(found: [[F64?; 5]; 5], x: Int, y: Int) -> Bool {
   true
 }
 
-// Returns the height, its leftover and the normal of one of the middle cell's pixels.
+// Returns the height and the normal of one of the middle cell's pixels.
 fn Patch.sample(
   self,
   part: Part,
@@ -121,7 +113,7 @@ fn Patch.sample(
   column: Int,
   row: Int,
   scale: Scale,
-) -> (Size, Leftover, Vec3<F32>) {
+) -> (Height, Vec3<F32>) {
   pixel = 1.0 / F64(scale)
   x = (F64(column) + 0.5) * pixel - 0.5
   y = (F64(row) + 0.5) * pixel - 0.5
@@ -131,11 +123,7 @@ fn Patch.sample(
   fall_right = @height(part, coats, x - half, y) - @height(part, coats, x + half, y)
   fall_up = @height(part, coats, x, y + half) - @height(part, coats, x, y - half)
   normal = vec3(fall_right, fall_up, pixel).normalize() else panic("a surface's slope is finite")
-  exact = @height(part, coats, x, y) * F64(units_per_cell)
-  units = exact.round().to_int() else panic("a surface's height is finite")
-  grains = ((exact - F64(units)) * F64(grains_per_unit)).round().to_int()
-    else panic("a surface's height is finite")
-  (units, i32(grains), normal.to_f32())
+  (Height.of_cells(@height(part, coats, x, y)), normal.to_f32())
 }
 
 const flat_thickness = 1.0

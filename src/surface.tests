@@ -1,5 +1,6 @@
 // The shapes of round, flat and creased parts, and helpers for any test that reads a surface.
 import ./drawing
+import ./height { units_per_cell }
 import ./layers { arrange }
 import ./parse { parse }
 import ./samples { Doodle, disc, is_near, typed }
@@ -9,7 +10,7 @@ pub fn surface_of(drawing: Drawing, scale: Scale = 1) -> Grid<Texel?> {
 }
 
 pub fn height_at(surface: Grid<Texel?>, x: Int, y: Int) -> F64 {
-  F64(surface.at(x, y)?.height else panic("the pixel is drawn")) / F64(units_per_cell)
+  F64(surface.at(x, y)?.height.units else panic("the pixel is drawn")) / F64(units_per_cell)
 }
 
 pub fn normal_at(surface: Grid<Texel?>, x: Int, y: Int) -> Vec3<F64> {
