@@ -1,7 +1,6 @@
 // With a chosen gray, what's too tall is cut off at 255, unless that would hide an overlap.
 import ./maps { make }
 import ./parse { parse }
-import ./relief { LostOverlap }
 import ./samples { disc, gray_height, typed }
 
 test "a pixel is too tall only above 255" {

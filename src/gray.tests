@@ -1,8 +1,8 @@
 // What a chosen gray does to the pictures. cut.tests has what happens above gray 255.
+import ./cut { LostOverlap }
 import ./drawing { capital }
 import ./maps { expect_silhouette_and_order, make }
 import ./parse { parse }
-import ./relief { LostOverlap }
 import ./samples { MarkedDoodle, SmallScale, gray_height, rings, typed }
 import ./surface { Scale }
 

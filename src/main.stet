@@ -5,6 +5,7 @@
 import cli
 import io
 import system
+import ./cut { LostOverlap }
 import ./drawing { Drawing, Letter, label_of }
 import ./gray { GrayHeight }
 import ./layers { Circle }
@@ -12,7 +13,6 @@ import ./maps { Maps, is_faithful }
 import ./notation { is_read_from }
 import ./parse { parse }
 import ./ppm
-import ./relief { LostOverlap }
 import ./surface { Scale }
 
 // Puffs up a flat drawing, and saves the maps that light it.

@@ -1,4 +1,5 @@
 // Makes a drawing's pictures. The claims here tie the finished pictures to the drawing.
+import ./cut { LostOverlap, check_cut, is_lost }
 import ./drawing { Cell, Drawing, Letter, part_at }
 import ./gray { GrayHeight }
 import ./grid { Grid }
@@ -8,7 +9,7 @@ import ./layers {
 import ./lift { touch }
 import ./ppm { Picture, black }
 import ./preview { gutter }
-import ./relief { LostOverlap, Relief, is_lost, reaches }
+import ./relief { Relief, reaches }
 import ./surface { Scale, Texel }
 
 pub data Maps {
@@ -124,16 +125,14 @@ pub fn make(drawing: Drawing, scale: Scale, gray: GrayHeight? = none) -> Maps {
   }
 
   relief = relief_of(unpainted_surface(drawing, layers, scale), layers, scale, gray)
-
-  // Fitted grays are never cut, so there's no need to look.
-  if gray is not none and relief.first_lost_overlap(layers) is some(lost) { fail lost }
+  too_tall = check_cut(relief, layers)
   Maps {
     height: height_map(relief),
     normal: normal_map(relief.texels),
     preview: preview.nine_panels(drawing, relief, scale),
     color: color_map(drawing, scale),
     pixels_per_gray: relief.pixels_per_gray(scale),
-    too_tall: if gray is none { 0 } else { relief.count_too_tall() },
+    too_tall,
   }
 }
 

@@ -1,5 +1,4 @@
 // The surface with its parts lifted into order, and measured in the 255 grays of a height map.
-import ./drawing { Letter }
 import ./gray { GrayHeight, Pixels }
 import ./grid { Grid }
 import ./height { grains_per_unit, units_per_cell }
@@ -7,7 +6,7 @@ import ./layers { Layers }
 import ./lift { Lifts, is_clear, is_no_higher, lift, touch }
 import ./surface { Scale, Texel }
 
-const gray_count = 255  // Black is kept for the background.
+pub const gray_count = 255  // Black is kept for the background.
 const least_gap = units_per_cell / 4
 
 // `--gray` has five decimal places, so `gray.pixels.units` is this many to a pixel. The claims
@@ -173,76 +172,6 @@ pub fn Relief.count_too_tall(self) -> Int {
   @texels.rows.sum(row => {
     row.count(pixel => pixel is some(texel) and @uncut_gray_of(texel) > gray_count)
   })
-}
-
-// The part behind has the top gray at this pixel, so the part in front that touches it can't be
-// shown any higher.
-pub data LostOverlap { front: Letter, back: Letter, x: Int, y: Int }
-
-spec fn has_beside(texels: Grid<Texel?>, x: Int, y: Int, letter: Letter) -> Bool {
-  any v in 0..texels.height, u in 0..texels.width {
-    touch(x, y, u, v) and texels.at(u, v)?.letter == letter
-  }
-}
-
-spec fn is_uncovered(texels: Grid<Texel?>, layers: Layers, back: Letter, x: Int, y: Int) -> Bool {
-  every v in 0..texels.height, u in 0..texels.width {
-    if touch(x, y, u, v) and texels.at(u, v) is some(texel) {
-      not layers.is_in_front(texel.letter, back)
-    }
-  }
-}
-
-pub spec fn is_lost(lost: LostOverlap, relief: Relief, layers: Layers) -> Bool {
-  relief.texels.has(lost.x, lost.y)
-    and relief.texels.at(lost.x, lost.y) is some(back)
-    and back.letter == lost.back
-    and relief.gray_of(back) == 255
-    and has_beside(relief.texels, lost.x, lost.y, lost.front)
-    and layers.is_in_front(lost.front, lost.back)
-}
-
-pub fn Relief.first_lost_overlap(self, layers: Layers) -> LostOverlap? {
-  claim if result is some(lost) { is_lost(lost, self, layers) }
-  claim if result is none {
-    every y in 0..@texels.height, x in 0..@texels.width {
-      if @texels.at(x, y) is some(back) and @gray_of(back) == 255 {
-        is_uncovered(@texels, layers, back.letter, x, y)
-      }
-    }
-  }
-
-  for y in 0..@texels.height {
-    for x in 0..@texels.width {
-      back = @texels.at(x, y) else continue
-      if @gray_of(back) == gray_count and @front_beside(layers, back.letter, x, y) is some(front) {
-        return LostOverlap { front, back: back.letter, x, y }
-      }
-    }
-  }
-
-  none
-}
-
-// Finds a part that's in front of `back`, and touches this pixel.
-fn Relief.front_beside(self, layers: Layers, back: Letter, x: Int, y: Int) -> Letter? {
-  claim if result is some(front) {
-    has_beside(@texels, x, y, front) and layers.is_in_front(front, back)
-  }
-
-  claim if result is none { is_uncovered(@texels, layers, back, x, y) }
-
-  for v in y - 1..y + 2 {
-    for u in x - 1..x + 2 {
-      if @texels.has(u, v)
-          and @texels.at(u, v) is some(texel)
-          and layers.is_in_front(texel.letter, back) {
-        return texel.letter
-      }
-    }
-  }
-
-  none
 }
 
 // Returns a rise that's sure to reach the next gray. Two pixels' leftovers may take back one unit.
