@@ -99,16 +99,16 @@ pub fn make(drawing: Drawing, scale: Scale, gray: GrayHeight? = none) -> Maps {
   // Nothing is refused but an overlap that the cut would really hide.
   claim if fails LostOverlap(lost) {
     order = arrange(drawing.overlaps)
-    is_lost(lost, relief_of(unpainted_surface(drawing, order, scale), order, scale, gray), order)
+    is_lost(lost, Relief(unpainted_surface(drawing, order, scale), order, scale, gray), order)
   }
 
   // These depend only on what's under the paint.
   claim if succeeds {
     order = arrange(drawing.overlaps)
-    under = relief_of(unpainted_surface(drawing, order, scale), order, scale, gray)
+    under = Relief(unpainted_surface(drawing, order, scale), order, scale, gray)
     identical(result.height, height_map(under))
       and identical(result.normal, normal_map(unpainted_surface(drawing, order, scale)))
-      and identical(result.pixels_per_gray, under.pixels_per_gray(scale))
+      and identical(result.pixels_per_gray, under.pixels_per_gray())
       and result.too_tall == if gray is none { 0 } else { under.count_too_tall() }
   }
 
@@ -124,27 +124,16 @@ pub fn make(drawing: Drawing, scale: Scale, gray: GrayHeight? = none) -> Maps {
     chain_carries_through(layers, drawing.overlaps, chain, chain.size - 1)
   }
 
-  relief = relief_of(unpainted_surface(drawing, layers, scale), layers, scale, gray)
+  relief = Relief(unpainted_surface(drawing, layers, scale), layers, scale, gray)
   too_tall = check_cut(relief, layers)
   Maps {
     height: height_map(relief),
     normal: normal_map(relief.texels),
-    preview: preview.nine_panels(drawing, relief, scale),
+    preview: preview.nine_panels(drawing, relief),
     color: color_map(drawing, scale),
-    pixels_per_gray: relief.pixels_per_gray(scale),
+    pixels_per_gray: relief.pixels_per_gray(),
     too_tall,
   }
-}
-
-fn relief_of(take texels: Grid<Texel?>, layers: Layers, scale: Scale, gray: GrayHeight?) -> Relief {
-  claim if gray is some(chosen) {
-    result.ruler == :chosen(chosen, scale)
-  } else {
-    result.ruler is :fitted(_)
-  }
-
-  chosen = gray else return Relief.new(texels, layers)
-  Relief.with_gray(texels, layers, chosen, scale)
 }
 
 // `after` is `before` with each cell of one letter retyped in another, small or capital as it was.
@@ -213,12 +202,12 @@ fn height_map(relief: Relief) -> Picture {
 
   // A chosen gray is 1 more than the whole steps in the pixel's own height, up to 255.
   claim every y in 0..result.height, x in 0..result.width {
-    if relief.texels.at(x, y) is some(texel) and relief.ruler is :chosen(gray, scale) {
+    if relief.texels.at(x, y) is some(texel) and relief.ruler is :chosen(gray) {
       [red, green, blue] = result.at(x, y)
       green == red
         and blue == red
-        and reaches(relief.lifts, texel, Int(red) - 1, gray, scale)
-        and (red == 255 or not reaches(relief.lifts, texel, red, gray, scale))
+        and reaches(relief.lifts, texel, Int(red) - 1, gray, relief.scale)
+        and (red == 255 or not reaches(relief.lifts, texel, red, gray, relief.scale))
     }
   }
 

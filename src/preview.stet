@@ -7,7 +7,7 @@ import ./grid { Grid }
 import ./height { units_per_cell }
 import ./ppm { Picture, Rgb, black }
 import ./relief { Relief }
-import ./surface { Scale, Texel }
+import ./surface { Texel }
 
 pub const gutter = 4  // The pixels between panels.
 
@@ -16,7 +16,7 @@ data Light { x: Int, y: Int }
 
 const light_slope = 0.8  // How far a ray from the side falls for each cell that it crosses.
 
-pub fn nine_panels(drawing: Drawing, relief: Relief, scale: Scale) -> Picture {
+pub fn nine_panels(drawing: Drawing, relief: Relief) -> Picture {
   claim result.width == 3 * relief.texels.width + 2 * gutter
   claim result.height == 3 * relief.texels.height + 2 * gutter
   claim every y in 0..result.height, x in 0..result.width {
@@ -25,13 +25,13 @@ pub fn nine_panels(drawing: Drawing, relief: Relief, scale: Scale) -> Picture {
 
   texels = relief.texels
   lights = List.filled_by(9, panel => Light { x: panel % 3 - 1, y: panel / 3 - 1 })
-  shadows = lights.map(light => shadow_tops(relief, light, scale))
+  shadows = lights.map(light => shadow_tops(relief, light))
   (across, down) = (texels.width + gutter, texels.height + gutter)
   Grid.filled_by(3 * across - gutter, 3 * down - gutter, (x, y) => {
     texel = texel_in_panel(texels, x, y) else return black
     panel = 3 * (y / down) + x / across
     depth = shadows[panel].at(x % across, y % down) - cells_high(relief, texel)
-    color = drawing.color_at(x % across / scale, y % down / scale)
+    color = drawing.color_at(x % across / relief.scale, y % down / relief.scale)
       else panic("the relief has the drawing's silhouette")
     shade(color, texel.normal.to_f64(), lights[panel], F64(depth))
   })
@@ -48,9 +48,9 @@ fn cells_high(relief: Relief, texel: Texel) -> F32 {
 
 // Returns the height, in cells, below which each pixel is in shadow. It sweeps away from the light,
 // so the pixel that a ray has just crossed is always done.
-fn shadow_tops(relief: Relief, light: Light, scale: Scale) -> Grid<F32> {
+fn shadow_tops(relief: Relief, light: Light) -> Grid<F32> {
   texels = relief.texels
-  fall = F32(light_slope * F64(light.x).hypot(F64(light.y)) / F64(scale))
+  fall = F32(light_slope * F64(light.x).hypot(F64(light.y)) / F64(relief.scale))
   var tops = List.filled(texels.height, List.filled(texels.width, F32(0.0)))
   for row in 0..texels.height {
     y = if light.y > 0 { texels.height - 1 - row } else { row }

@@ -2,6 +2,7 @@ import ./layers { arrange }
 import ./maps
 import ./parse { parse }
 import ./samples { Doodle, SmallScale, disc, rings }
+import ./surface { Scale }
 
 fn preview_of(drawing: Drawing, scale: Scale = 1) -> Picture { maps.make(drawing, scale).preview }
 
@@ -81,7 +82,7 @@ test "each pixel of each panel is shaded as a ray to its light says" (
 ) {
   drawing = parse(doodle.text())
   layers = arrange(drawing.overlaps)
-  relief = Relief.new(surface.sample(drawing, layers, scale), layers)
+  relief = Relief(surface.sample(drawing, layers, scale), layers, scale, none)
   picture = preview_of(drawing, scale)
   for light in each_side() + [Light { x: 0, y: 0 }] {
     for y, row in relief.texels.rows {

@@ -17,23 +17,38 @@ type Step = Int where it > 0
 
 // How much height one gray stands for.
 pub type Ruler =
-  | fitted(Step)               // The fewest units that give every height a gray.
-  | chosen(GrayHeight, Scale)  // The pixels that the artist asked for.
+  | fitted(Step)        // The fewest units that give every height a gray.
+  | chosen(GrayHeight)  // The pixels that the artist asked for.
 
 pub type Relief {
   pub readonly texels: Grid<Texel?>,
+  pub readonly scale: Scale,
   pub readonly lifts: Lifts,
   pub readonly ruler: Ruler,
 }
   claim if @ruler is :fitted(step) { fits(@texels, @lifts, 255 * step - 1) }
 
 // A quarter of a cell, or one gray if that's more.
-spec fn clearance(relief: Relief) -> Int { max(units_per_cell / 4, relief.ruler.units_per_gray()) }
+spec fn clearance(relief: Relief) -> Int {
+  max(units_per_cell / 4, relief.ruler.units_per_gray(relief.scale))
+}
+
+// Each part in front clears the parts behind by `gap`, and none is lifted further than that takes.
+spec fn is_just_clear(lifts: Lifts, texels: Grid<Texel?>, layers: Layers, gap: Int) -> Bool {
+  is_clear(lifts, texels, layers, gap) and every other: Lifts {
+    if is_clear(other, texels, layers, gap) { is_no_higher(lifts, other) }
+  }
+}
 
 spec fn fits(texels: Grid<Texel?>, lifts: Lifts, ceiling: Int) -> Bool {
   every row in texels.rows, pixel in row {
     if pixel is some(texel) { lifts.units_of(texel) <= ceiling }
   }
+}
+
+spec fn is_finest(step: Int, texels: Grid<Texel?>, lifts: Lifts) -> Bool {
+  fits(texels, lifts, 255 * step - 1)
+    and (step == 1 or not fits(texels, lifts, 255 * (step - 1) - 1))
 }
 
 // The lifted texel stands at least this many steps of `gray` above the ground. Each side is a
@@ -49,31 +64,51 @@ pub spec fn reaches(
     >= steps * gray.pixels.units * units_per_cell * grains_per_unit
 }
 
-pub fn Relief.new(take texels: Grid<Texel?>, layers: Layers) -> Relief {
-  claim identical(result.texels, old texels)
+// With no `gray`, the grays are fitted to the surface. From here on, the ruler holds that choice.
+pub fn Relief.new(
+  take texels: Grid<Texel?>,
+  layers: Layers,
+  scale: Scale,
+  gray: GrayHeight?,
+) -> Relief {
+  claim identical(result.texels, old texels) and result.scale == scale
+  claim is_just_clear(result.lifts, result.texels, layers, clearance(result))
+
+  // A chosen gray is kept. Otherwise every height has a gray, and they're as fine as that allows.
+  claim if gray is some(chosen) {
+    result.ruler == :chosen(chosen)
+  } else {
+    result.ruler is :fitted(step) and is_finest(step, result.texels, result.lifts)
+  }
+
+  // A part in front is lighter, unless a chosen gray's cut at 255 prevents it.
   claim every y in 0..result.texels.height, x in 0..result.texels.width {
     every v in 0..result.texels.height, u in 0..result.texels.width {
       if touch(x, y, u, v)
           and result.texels.at(x, y) is some(front)
           and result.texels.at(u, v) is some(back)
-          and layers.is_in_front(front.letter, back.letter) {
-        result.gray_of(front) > result.gray_of(back)
+          and layers.is_in_front(front.letter, back.letter)
+          and result.gray_of(front) returns above
+          and result.gray_of(back) returns below {
+        above > below or (gray is not none and below == 255)
       }
     }
   }
 
-  // Each part in front clears the parts behind, and none is lifted further than that takes.
-  claim is_clear(result.lifts, result.texels, layers, clearance(result))
-  claim every other: Lifts {
-    if is_clear(other, result.texels, layers, clearance(result)) {
-      is_no_higher(result.lifts, other)
-    }
+  if gray is some(chosen) {
+    ruler = Ruler.chosen(chosen)
+    lifts = lift(texels, layers, max(least_gap, ruler.units_per_gray(scale)))
+    Relief { texels, scale, lifts, ruler }
+  } else {
+    (lifts, step) = fit_grays(texels, layers)
+    Relief { texels, scale, lifts, ruler: :fitted(step) }
   }
+}
 
-  // Every height has a gray, and the grays are as fine as that allows.
-  claim result.ruler is :fitted(step)
-    and fits(result.texels, result.lifts, 255 * step - 1)
-    and (step == 1 or not fits(result.texels, result.lifts, 255 * (step - 1) - 1))
+// Finds the lifts and the height of a gray together, since each depends on the other.
+fn fit_grays(texels: Grid<Texel?>, layers: Layers) -> (Lifts, Step) {
+  claim is_just_clear(result.0, texels, layers, max(least_gap, result.1))
+  claim is_finest(result.1, texels, result.0)
 
   // A gap of less than one gray could be rounded away, but widening it makes the relief taller, and
   // so each gray deeper. This soon settles, since at most 25 gaps are stacked in the 255 grays.
@@ -85,47 +120,10 @@ pub fn Relief.new(take texels: Grid<Texel?>, layers: Layers) -> Relief {
     }
 
     lifts = lift(texels, layers, gap)
-    units_per_gray = highest_point(texels, lifts) / gray_count + 1
-    if units_per_gray <= gap {
-      return Relief { texels, lifts, ruler: :fitted(units_per_gray) }
-    }
-
-    gap = units_per_gray
+    step = highest_point(texels, lifts) / gray_count + 1
+    if step <= gap { return (lifts, step) }
+    gap = step
   }
-}
-
-pub fn Relief.with_gray(
-  take texels: Grid<Texel?>,
-  layers: Layers,
-  gray: GrayHeight,
-  scale: Scale,
-) -> Relief {
-  claim identical(result.texels, old texels) and result.ruler == :chosen(gray, scale)
-
-  // Only the cut at 255 can keep a part in front from being lighter.
-  claim every y in 0..result.texels.height, x in 0..result.texels.width {
-    every v in 0..result.texels.height, u in 0..result.texels.width {
-      if touch(x, y, u, v)
-          and result.texels.at(x, y) is some(front)
-          and result.texels.at(u, v) is some(back)
-          and layers.is_in_front(front.letter, back.letter)
-          and result.gray_of(front) returns above
-          and result.gray_of(back) returns below {
-        above > below or below == 255
-      }
-    }
-  }
-
-  claim is_clear(result.lifts, result.texels, layers, clearance(result))
-  claim every other: Lifts {
-    if is_clear(other, result.texels, layers, clearance(result)) {
-      is_no_higher(result.lifts, other)
-    }
-  }
-
-  ruler = Ruler.chosen(gray, scale)
-  lifts = lift(texels, layers, max(least_gap, ruler.units_per_gray()))
-  Relief { texels, lifts, ruler }
 }
 
 fn highest_point(texels: Grid<Texel?>, lifts: Lifts) -> Size {
@@ -146,26 +144,26 @@ fn highest_point(texels: Grid<Texel?>, lifts: Lifts) -> Size {
 pub fn Relief.gray_of(self, texel: Texel) -> Int { min(@uncut_gray_of(texel), gray_count) }
 
 fn Relief.uncut_gray_of(self, texel: Texel) -> Int {
-  claim if @ruler is :chosen(gray, scale) {
+  claim if @ruler is :chosen(gray) {
     result >= 1
-      and reaches(@lifts, texel, result - 1, gray, scale)
-      and not reaches(@lifts, texel, result, gray, scale)
+      and reaches(@lifts, texel, result - 1, gray, @scale)
+      and not reaches(@lifts, texel, result, gray, @scale)
   }
 
   1 + match @ruler {
     :fitted(step) => @lifts.units_of(texel) / step
-    :chosen(gray, scale) => {
+    :chosen(gray) => {
       grains: Size = @lifts.grains_of(texel)
-      grains * scale / in_grains(gray)
+      grains * @scale / in_grains(gray)
     }
   }
 }
 
 // Returns how many pixels are cut off at the top gray.
 pub fn Relief.count_too_tall(self) -> Int {
-  claim if @ruler is :chosen(gray, scale) {
+  claim if @ruler is :chosen(gray) {
     result == @texels.rows.sum(row => {
-      row.count(pixel => pixel is some(texel) and reaches(@lifts, texel, 255, gray, scale))
+      row.count(pixel => pixel is some(texel) and reaches(@lifts, texel, 255, gray, @scale))
     })
   }
 
@@ -175,9 +173,9 @@ pub fn Relief.count_too_tall(self) -> Int {
 }
 
 // Returns a rise that's sure to reach the next gray. Two pixels' leftovers may take back one unit.
-fn Ruler.units_per_gray(self) -> Int {
+fn Ruler.units_per_gray(self, scale: Scale) -> Int {
   // For a chosen gray, that's at least one unit over its height, and less than two.
-  claim if self is :chosen(gray, scale) {
+  claim if self is :chosen(gray) {
     (result - 2) * scale * five_places
       < gray.pixels.units * units_per_cell
       <= (result - 1) * scale * five_places
@@ -185,7 +183,7 @@ fn Ruler.units_per_gray(self) -> Int {
 
   match self {
     :fitted(step) => step
-    :chosen(gray, scale) => in_grains(gray).ceil_div(scale * grains_per_unit) + 1
+    :chosen(gray) => in_grains(gray).ceil_div(scale * grains_per_unit) + 1
   }
 }
 
@@ -194,9 +192,9 @@ fn in_grains(gray: GrayHeight) -> Int {
   gray.pixels.units * units_per_cell * grains_per_unit / Pixels(1).units
 }
 
-pub fn Relief.pixels_per_gray(self, scale: Scale) -> F64 {
+pub fn Relief.pixels_per_gray(self) -> F64 {
   match @ruler {
-    :fitted(step) => F64(step) / F64(units_per_cell) * F64(scale)
-    :chosen(gray, _) => F64(gray.pixels)
+    :fitted(step) => F64(step) / F64(units_per_cell) * F64(@scale)
+    :chosen(gray) => F64(gray.pixels)
   }
 }

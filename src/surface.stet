@@ -6,7 +6,6 @@ import ./drawing { Drawing, Letter, letter_count, part_at }
 import ./grid { Grid }
 import ./height { Height }
 import ./layers { Layers }
-import ./markings
 import ./membrane { inflate }
 import ./patch { Patch }
 import ./sheets { Point, Sheets }

@@ -1,5 +1,4 @@
 // The shapes of round, flat and creased parts, and helpers for any test that reads a surface.
-import ./drawing
 import ./height { units_per_cell }
 import ./layers { arrange }
 import ./parse { parse }
