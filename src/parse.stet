@@ -2,11 +2,12 @@
 import colors { Color }
 import ./drawing { Cell, Drawing, Letter, Overlap, Part, Puff, Shape, capital, named_letter }
 import ./grid { Grid }
+import ./lines { Line, are_aligned, number_lines, numbers_show_alignment }
 import ./markings { Finish, Marking, Markings }
 import ./notation {
-  filled_lines, heading, has_typed_overlaps, is_word_for, mentions, puts_in_front, grid_line,
-  has_typed_cells, is_typed_as, is_typed_row, has_typed_hosts, lays_on, room_for_overlap,
-  starts_with_finish, has_aligned_rows,
+  heading, has_typed_overlaps, is_word_for, mentions, puts_in_front, grid_line, has_typed_cells,
+  is_typed_as, is_typed_row, has_typed_hosts, lays_on, room_for_overlap, starts_with_finish,
+  has_aligned_rows,
 }
 
 pub type Problem =
@@ -65,9 +66,9 @@ pub fn Mistake.message(self) -> Text {
   "{place}: {@problem.message()}"
 }
 
-data Line { number: Int, text: Str }
-
-fn Line.mistake(self, take problem: Problem) -> Mistake { Mistake { line: @number, problem } }
+fn mistake_on(line: Line, take problem: Problem) -> Mistake {
+  Mistake { line: line.number, problem }
+}
 
 pub fn parse(text: Str) -> Drawing {
   claim if succeeds { has_typed_cells(result.cells.rows, text) }
@@ -88,30 +89,15 @@ pub fn parse(text: Str) -> Drawing {
 
   // The statements are the heading's lines, less its comments.
   prove has_typed_hosts(legend.markings.declared, text)
-  check_alignment(text)
-  cells = parse_grid(lines[grid_at + 1..], legend)
+  rows = lines[grid_at + 1..]
+  check_alignment(rows)
+  proof numbers_show_alignment(text, lines, grid_at)
+  cells = parse_grid(rows, legend)
   if cells.rows.all(row => row.all(cell => cell is none)) {
-    fail lines[grid_at].mistake(:nothing_drawn)
+    fail mistake_on(lines[grid_at], :nothing_drawn)
   }
 
   Drawing { parts: legend.parts, markings: legend.markings, overlaps, cells }
-}
-
-fn split_lines(text: Str) -> List<Str> { text.trim_prefix("\u{feff}").lines() }
-
-// Returns the lines that aren't blank.
-fn number_lines(text: Str) -> List<Line> {
-  claim result.map(line => line.text) == filled_lines(text)
-
-  all = split_lines(text)
-  var lines = List<Line>()
-  for index, line in all {
-    invariant lines.map(each => each.text) == all[..index].filter(each => not each.is_blank())
-
-    if not line.is_blank() { lines.push(Line { number: index + 1, text: line }) }
-  }
-
-  lines
 }
 
 fn parse_letter(word: Str) -> Letter {
@@ -148,8 +134,8 @@ fn parse_legend(statements: [Line]) -> Legend {
     }
 
     (title, some(settings)) = line.text.cut(':') else continue
-    (letter, declaration) = parse_declaration(title, settings) catch e { fail line.mistake(e) }
-    if lines.has(letter) { fail line.mistake(:declared_twice(letter)) }
+    (letter, declaration) = parse_declaration(title, settings) catch e { fail mistake_on(line, e) }
+    if lines.has(letter) { fail mistake_on(line, :declared_twice(letter)) }
     lines[letter] = line.number
     match declaration {
       :part(part) => parts[letter] = part
@@ -259,7 +245,7 @@ fn parse_overlap_lines(statements: [Line], legend: Legend) -> List<Overlap> {
 
   var overlaps = List<Overlap>()
   for line in statements {
-    overlaps.append(parse_overlaps(line.text, legend) catch e { fail line.mistake(e) })
+    overlaps.append(parse_overlaps(line.text, legend) catch e { fail mistake_on(line, e) })
   }
 
   overlaps
@@ -341,21 +327,14 @@ fn parse_declared_letters(words: [Str], legend: Legend) -> List<Letter> {
 fn indentation(line: Str) -> Str { line[..line.size - line.trim_start().size] }
 
 // The rows are read without their indentation or any blank lines, so this refuses a grid whose
-// silhouette that would change.
-fn check_alignment(text: Str) {
-  claim succeeds == has_aligned_rows(text)
+// silhouette that would change. A blank line shows as a jump in the rows' numbers.
+fn check_alignment(rows: [Line]) {
+  claim succeeds == are_aligned(rows)
 
-  lines = split_lines(text)
-  grid_at = lines.find_where(line => line.trim() == "grid") else return
-  below = lines[grid_at + 1..]
-  top = below.find_where(line => not line.is_blank()) else return
-  bottom = below.find_last_where(line => not line.is_blank()) else return
-  for y in top..bottom + 1 {
-    number = grid_at + y + 2
-    if below[y].is_blank() { fail Mistake { line: number, problem: :blank_row } }
-    if indentation(below[y]) != indentation(below[top]) {
-      fail Mistake { line: number, problem: :uneven_indent }
-    }
+  for y, row in rows {
+    expected = rows[0].number + y
+    if row.number != expected { fail Mistake { line: expected, problem: :blank_row } }
+    if indentation(row.text) != indentation(rows[0].text) { fail mistake_on(row, :uneven_indent) }
   }
 }
 
@@ -369,7 +348,7 @@ fn parse_grid(lines: [Line], legend: Legend) -> Grid<Cell?> {
   for line in lines {
     row = parse_row(line, legend)
     if rows.first() is some(first) and row.size != first.size {
-      fail line.mistake(:ragged(row.size, first.size))
+      fail mistake_on(line, :ragged(row.size, first.size))
     }
 
     rows.push(row)
