@@ -156,6 +156,17 @@ test "a marking's name may say what it's in front of, though its host's letter f
   expect parse("A: flat\nB: raised on A {ending}\nC: flat\ngrid\nAB") fails Mistake { line: 2, .. }
 }
 
+test "the declarations' mistakes are reported first, and then the overlaps' from the top" {
+  (named, unknown) = ("B in front of A: flat", "A in front of Z")
+  (lines, expected) = each(
+    ("{named}\nC: bumpy", "line 3: expected round"),
+    ("{named}\nC: painted on Z", "line 3: host Z"),
+    ("{unknown}\n{named}", "line 2: part Z"),
+    ("{named}\n{unknown}", "line 2: an overlap needs"),
+  )
+  expect complaint("A: flat\n{lines}\ngrid\nA").starts_with(expected)
+}
+
 table Margin | text: Str {
   flush      | ""
   space      | " "
