@@ -7,7 +7,7 @@ import ./markings { Finish, Marking, Markings }
 import ./notation {
   heading, has_typed_overlaps, is_word_for, mentions, puts_in_front, grid_line, has_typed_cells,
   is_typed_as, is_typed_row, has_typed_hosts, lays_on, room_for_overlap, starts_with_finish,
-  has_aligned_rows,
+  has_aligned_rows, is_typed_in_front,
 }
 
 pub type Problem =
@@ -83,12 +83,16 @@ pub fn parse(text: Str) -> Drawing {
   statements = lines[..grid_at].filter(line => not line.text.trim().starts_with("#"))
 
   // The letters are read first, so that an overlap may come before the parts that it names.
-  legend = parse_legend(statements)
-  overlaps = parse_overlap_lines(statements, legend)
+  (legend, overlap_lines) = parse_legend(statements)
+  overlaps = parse_overlap_lines(overlap_lines, legend)
   prove heading(text) == lines[..grid_at].map(line => line.text)
 
   // The statements are the heading's lines, less its comments.
   prove has_typed_hosts(legend.markings.declared, text)
+  prove every front: Letter, back: Letter {
+    has_overlap(statements, front, back) == is_typed_in_front(text, front, back)
+  }
+
   rows = lines[grid_at + 1..]
   check_alignment(rows)
   proof numbers_show_alignment(text, lines, grid_at)
@@ -114,16 +118,34 @@ fn Legend.has(self, letter: Letter) -> Bool { @parts.has(letter) or @markings.de
 
 type Declaration = part(Part) | marking(Marking)
 
-fn parse_legend(statements: [Line]) -> Legend {
+spec fn has_overlap(lines: [Line], front: Letter, back: Letter) -> Bool {
+  any line in lines { puts_in_front(line.text, front, back) }
+}
+
+// Reads the declarations, and sets aside the lines that are meant as overlaps. A declaration that
+// reads like one is among those, so that it's refused in its turn.
+fn parse_legend(statements: [Line]) -> (Legend, List<Line>) {
+  claim if succeeds {
+    every front: Letter, back: Letter {
+      has_overlap(result.1, front, back) == has_overlap(statements, front, back)
+    }
+  }
+
   claim if succeeds {
     every letter: Letter, host: Letter {
-      (result.markings.declared.get(letter)?.host == host)
+      (result.0.markings.declared.get(letter)?.host == host)
         == any line in statements { lays_on(line.text, letter, host) }
     }
   }
 
   var parts = Map<Letter, Part>(), markings = Map<Letter, Marking>(), lines = Map<Letter, Int>()
+  var overlap_lines = List<Line>()
   for at, line in statements {
+    invariant every front: Letter, back: Letter {
+      has_overlap(overlap_lines, front, back)
+        == any i in 0..at { puts_in_front(statements[i].text, front, back) }
+    }
+
     invariant every letter: Letter {
       if markings.has(letter) { lines.has(letter) }
     }
@@ -133,17 +155,26 @@ fn parse_legend(statements: [Line]) -> Legend {
         == any i in 0..at { lays_on(statements[i].text, letter, host) }
     }
 
-    (title, some(settings)) = line.text.cut(':') else continue
+    (title, some(settings)) = line.text.cut(':') else {
+      overlap_lines.push(line)
+      continue
+    }
+
     (letter, declaration) = parse_declaration(title, settings) catch e { fail mistake_on(line, e) }
     if lines.has(letter) { fail mistake_on(line, :declared_twice(letter)) }
     lines[letter] = line.number
+
+    // The host in "S spot in front of the eye: painted on W" isn't the end of an overlap.
+    room = if declaration is :marking(_) { title } else { line.text }
+    prove room == room_for_overlap(line.text)
+    if ends_like_overlap(room) { overlap_lines.push(line) }
     match declaration {
       :part(part) => parts[letter] = part
       :marking(marking) => markings[letter] = marking
     }
   }
 
-  Legend { parts, markings: follow_hosts(markings, lines) }
+  (Legend { parts, markings: follow_hosts(markings, lines) }, overlap_lines)
 }
 
 // `lines` has the line number of each letter's declaration.
@@ -235,23 +266,22 @@ fn parse_puff(word: Str) -> Puff? {
   Puff.of(try digits.parse_digits(10))
 }
 
-fn parse_overlap_lines(statements: [Line], legend: Legend) -> List<Overlap> {
+fn parse_overlap_lines(lines: [Line], legend: Legend) -> List<Overlap> {
   claim if succeeds {
     every front: Letter, back: Letter {
-      result.has(Overlap { front, back })
-        == any line in statements { puts_in_front(line.text, front, back) }
+      result.has(Overlap { front, back }) == has_overlap(lines, front, back)
     }
   }
 
   var overlaps = List<Overlap>()
-  for line in statements {
+  for line in lines {
     overlaps.append(parse_overlaps(line.text, legend) catch e { fail mistake_on(line, e) })
   }
 
   overlaps
 }
 
-// Reads a line such as "W H in front of L, A". A line that declares a letter has no overlaps.
+// Reads a line such as "W H in front of L, A".
 fn parse_overlaps(line: Str, legend: Legend) -> List<Overlap> {
   claim if succeeds {
     every front: Letter, back: Letter {
@@ -259,13 +289,9 @@ fn parse_overlaps(line: Str, legend: Legend) -> List<Overlap> {
     }
   }
 
-  plain = without_host(line).replace(",", " ").replace(":", " ")
+  if line.has(':') { fail Problem.overlap_with_colon }
+  plain = without_punctuation(line)
   words = plain.words().list()
-  if line.has(':') {
-    if ends_like_overlap(words) { fail Problem.overlap_with_colon }
-    return []
-  }
-
   at = find_in_front_of(words) else fail Problem.unknown_line
   fronts = parse_declared_letters(words[..at], legend)
   backs = parse_declared_letters(words[at + 3..], legend)
@@ -273,19 +299,17 @@ fn parse_overlaps(line: Str, legend: Legend) -> List<Overlap> {
   fronts.flat_map(front => backs.map(back => Overlap { front, back }))
 }
 
-// Cuts a marking's line at its colon, so that the host in "S spot in front of the eye: painted on
-// W" isn't taken for the end of an overlap.
-fn without_host(line: Str) -> Str {
-  claim result == room_for_overlap(line)
-
-  (title, some(settings)) = line.cut(':') else return line
-  [first, ..] = settings.words().list() else return line
-  if Finish.from_name(first) is none { line } else { title }
-}
+fn without_punctuation(text: Str) -> Text { text.replace(",", " ").replace(":", " ") }
 
 // A part may be named "horn in front of the head", but "horn in front of H" was meant as an
 // overlap.
-fn ends_like_overlap(words: [Str]) -> Bool {
+fn ends_like_overlap(text: Str) -> Bool {
+  claim every line: Text, front: Letter, back: Letter {
+    if text == room_for_overlap(line) and puts_in_front(line, front, back) { result }
+  }
+
+  plain = without_punctuation(text)
+  words = plain.words().list()
   at = find_in_front_of(words) else return false
   words[at + 3..].any(is_capital)
 }
