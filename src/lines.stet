@@ -50,18 +50,14 @@ pub proof fn numbers_show_alignment(text: Str, lines: [Line], grid_at: Int) {
   all = all_lines(text)
   rows = lines[grid_at + 1..]
   if are_aligned(rows) {
-    // Every filled line below a `grid` is one of the rows.
+    // No earlier line says `grid`, since it wouldn't have been dropped.
     prove every at in 0..all.size {
       if all[at].trim() == "grid" { at + 1 >= lines[grid_at].number }
     } by {
       prove not all[at].is_blank()
-      prove any i in 0..lines.size { lines[i].number == at + 1 and lines[i].text.trim() == "grid" }
     }
 
-    prove every at in lines[grid_at].number..all.size {
-      all[at].is_blank() or (rows.size > 0 and 0 <= at + 1 - rows[0].number < rows.size)
-    }
-
+    // Every line from the first row to the last is one of the rows.
     if rows.size > 0 {
       top = rows[0].number - 1
       prove every at in top..top + rows.size {
@@ -70,8 +66,6 @@ pub proof fn numbers_show_alignment(text: Str, lines: [Line], grid_at: Int) {
         prove rows[at - top].number == at + 1
       }
     }
-
-    prove has_aligned_rows(text)
   } else if has_aligned_rows(text) {
     prove every y in 0..rows.size {
       rows[y].number == rows[0].number + y and margin(rows[y].text) == margin(rows[0].text)
@@ -94,8 +88,6 @@ proof fn row_follows_on(text: Str, lines: [Line], grid_at: Int, at: Int) {
     (grid, top, bottom) =
       (lines[grid_at].number - 1, lines[grid_at + 1].number - 1, lines[at].number - 1)
     prove 0 <= grid < top < lines[at - 1].number <= bottom < all.size
-    prove all[grid].trim() == "grid" and not all[top].is_blank() and not all[bottom].is_blank()
-    prove margin(all[bottom]) == margin(all[top])
 
     // The line after the row above isn't blank, so it's this row.
     prove not all[lines[at - 1].number].is_blank()

@@ -126,8 +126,17 @@ pub fn make(drawing: Drawing, scale: Scale, gray: GrayHeight? = none) -> Maps {
 
   relief = Relief(unpainted_surface(drawing, layers, scale), layers, scale, gray)
   too_tall = check_cut(relief, layers)
+  height = height_map(relief)
+
+  // Only the cut could hide an overlap, and it hides none.
+  prove every front: Letter, back: Letter {
+    if layers.is_in_front(front, back) {
+      is_lighter_along_border(height, drawing, scale, front, back)
+    }
+  }
+
   Maps {
-    height: height_map(relief),
+    height,
     normal: normal_map(relief.texels),
     preview: preview.nine_panels(drawing, relief),
     color: color_map(drawing, scale),

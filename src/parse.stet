@@ -91,6 +91,15 @@ pub fn parse(text: Str) -> Drawing {
   prove has_typed_hosts(legend.markings.declared, text)
   prove every front: Letter, back: Letter {
     has_overlap(statements, front, back) == is_typed_in_front(text, front, back)
+  } by {
+    prove every i in 0..grid_at {
+      line = heading(text)[i]
+      if not line.trim().starts_with("#") and puts_in_front(line, front, back) {
+        has_overlap(statements, front, back)
+      }
+    } by {
+      prove statements.has(lines[i])
+    }
   }
 
   rows = lines[grid_at + 1..]
