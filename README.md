@@ -204,7 +204,7 @@ and that each letter in use has a part.
 ## Time and memory
 
 There's no limit on a grid's size. On four cores, examples/beetle.txt takes 1 to 2 s at `--scale 32`.
-So does a full grid of 512 by 512 cells, and one of 1024 by 1024 takes about 12 s. puff needs about 120
+So does a full grid of 512 by 512 cells, and one of 1024 by 1024 takes 12 to 20 s. puff needs about 120
 bytes of memory for each pixel of the height map, and 60 for each cell. What runs on underneath adds
 to both: a grid of 512 by 512 with all 26 parts stacked, each hiding most of the last, takes 6 s, and
 1500 bytes for each cell. Bumps on bumps add time: 25 deep, all over a grid of 64 by 64, they take 7 s
